@@ -1,0 +1,131 @@
+// How the sloth hangs from its claws: what each one carries, where the bent branches put it, and
+// where that leaves the body. It depends only on what's held, and not on how the sloth got there.
+import arrays
+import ./tree { Grams, Hold, sag }
+
+pub const weight = 6000
+
+// The body hangs at least this far below the highest claw.
+const dangle = 25
+
+pub table Limb | code: Str | title: Str   | reach: Int {
+  left_hand    | "lh"      | "left hand"  | 70
+  right_hand   | "rh"      | "right hand" | 70
+  left_foot    | "lf"      | "left foot"  | 60
+  right_foot   | "rf"      | "right foot" | 60
+}
+
+pub data Point { x: Int, y: Int }
+
+pub fn Point.squared_distance(self, other: Point) -> Int {
+  (@x - other.x) * (@x - other.x) + (@y - other.y) * (@y - other.y)
+}
+
+// Rounds up, so that a limb that's just too far never reads as being at its reach.
+pub fn Point.distance(self, other: Point) -> Int {
+  squared = @squared_distance(other)
+  root = squared.isqrt()
+  if root * root == squared { root } else { root + 1 }
+}
+
+// The hold of each limb, in Limb's order.
+pub type Stance = [Hold; 4]
+
+pub type Pose {
+  pub readonly stance: Stance,
+  pub readonly lifted: Limb?,  // This limb has let go of its hold in `stance`.
+  pub readonly loads: [Grams; 4],
+  pub readonly body: Point,
+}
+  // The limbs carry the whole weight. Each that's holding on has some, and a lifted one has none.
+  claim @loads[0] + @loads[1] + @loads[2] + @loads[3] == weight
+  claim every limb: Limb { (@loads[Int(limb)] == 0) == (@lifted == limb) }
+
+pub fn Pose.new(stance: Stance, lifted: Limb? = none) -> Pose {
+  claim result.stance == stance and result.lifted == lifted
+
+  loads = share_weight(stance, pulls(stance, lifted))
+  claws = arrays.map(stance, hold => bent(hold, stance, loads))
+  (low, high) = bounds(claws, lifted)
+  body = Point { x: (low.x + high.x) / 2, y: min((low.y + high.y) / 2, high.y - dangle) }
+  Pose { stance, lifted, loads, body }
+}
+
+// Where any hold of the tree is while the sloth hangs like this.
+pub fn Pose.place(self, hold: Hold) -> Point {
+  // A branch only bends down, and only while a claw is holding on to it.
+  claim result.x == hold.x and result.y <= hold.y
+  claim if result.y != hold.y {
+    any limb: Limb { @lifted != limb and @stance[Int(limb)].branch == hold.branch }
+  }
+
+  bent(hold, @stance, @loads)
+}
+
+pub fn Pose.can_reach(self, limb: Limb, hold: Hold) -> Bool {
+  @body.squared_distance(@place(hold)) <= limb.reach * limb.reach
+}
+
+pub fn Pose.stretch_to(self, hold: Hold) -> Int { @body.distance(@place(hold)) }
+
+fn bent(hold: Hold, stance: Stance, loads: [Grams; 4]) -> Point {
+  drop = sag(hold, stance[0], loads[0])
+    + sag(hold, stance[1], loads[1])
+    + sag(hold, stance[2], loads[2])
+    + sag(hold, stance[3], loads[3])
+  Point { x: hold.x, y: hold.y - drop }
+}
+
+// The bottom left and top right corners of the box around the claws that are holding on.
+fn bounds(claws: [Point; 4], lifted: Limb?) -> (Point, Point) {
+  first = claws[if lifted == :left_hand { 1 } else { 0 }]
+  var low = first, high = first
+  for limb in Limb.all {
+    if lifted == limb { continue }
+    claw = claws[Int(limb)]
+    low = Point { x: min(low.x, claw.x), y: min(low.y, claw.y) }
+    high = Point { x: max(high.x, claw.x), y: max(high.y, claw.y) }
+  }
+
+  (low, high)
+}
+
+// The weight is shared in proportion to these.
+type Pull = Int where it == 0 or 10 <= it <= 700
+
+// A claw takes more weight the higher it is, and the more nearly it's over the middle. Measuring on
+// the unbent tree keeps the loads from depending on the sag that they cause.
+fn pulls(stance: Stance, lifted: Limb?) -> [Pull; 4] {
+  claim every limb: Limb { (result[Int(limb)] == 0) == (lifted == limb) }
+
+  (low, high) = bounds(arrays.map(stance, hold => Point { x: hold.x, y: hold.y }), lifted)
+  arrays.map(Limb.all, limb => {
+    hold = stance[Int(limb)]
+    off_center = (hold.x - (low.x + high.x) / 2).abs()
+    if lifted == limb { Pull(0) } else { Pull((60 + hold.y - low.y) * 100 / (100 + off_center)) }
+  })
+}
+
+fn share_weight(stance: Stance, pull: [Pull; 4]) -> [Grams; 4] {
+  require pull[0] + pull[1] + pull[2] + pull[3] > 0
+  claim result[0] + result[1] + result[2] + result[3] == weight
+  claim every at in 0..4 { (result[at] == 0) == (pull[at] == 0) }
+
+  total = pull[0] + pull[1] + pull[2] + pull[3]
+  var loads = arrays.map(pull, part => Grams(weight * part / total))
+
+  // The grams that rounding left over go to the hardest-working claw. A tie goes by the hold and
+  // not the limb, so that swapping left for right changes nothing.
+  var hardest = 0
+  for at in 1..4 {
+    invariant every earlier in 0..at { pull[earlier] <= pull[hardest] }
+
+    (hold, rival) = (stance[at], stance[hardest])
+    if (pull[at], hold.branch, hold.number) > (pull[hardest], rival.branch, rival.number) {
+      hardest = at
+    }
+  }
+
+  loads[hardest] += weight - (loads[0] + loads[1] + loads[2] + loads[3])
+  loads
+}
