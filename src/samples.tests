@@ -1,5 +1,6 @@
 // Small trees for the tests.
-import ./pose { Stance }
+import ./moves { Move }
+import ./pose { Limb, Stance }
 import ./tree { Height, Hold, Tree, Wood }
 
 // A level branch on the right, with seven holds from 30 cm to 210 cm.
@@ -18,4 +19,10 @@ pub fn hold(tree: Tree, name: Str) -> Hold { tree.hold_named(name) else panic("n
 pub fn stance(tree: Tree, names: Str) -> Stance {
   holds = names.words().map(name => hold(tree, name))
   [holds[0], holds[1], holds[2], holds[3]]
+}
+
+// Reads a move such as "lh a5".
+pub fn move(tree: Tree, typed: Str) -> Move {
+  limb = Limb.all.first_where(limb => typed.starts_with(limb.code)) else panic("no such limb")
+  Move { limb, hold: hold(tree, typed[3..]) }
 }

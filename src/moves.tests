@@ -1,0 +1,55 @@
+import ./samples { branch, hold, move, sapling, stance }
+
+fn try_move(tree: Tree, held: Str, typed: Str) -> Refusal? {
+  refusal(stance(tree, held), move(tree, typed))
+}
+
+fn two_branches(upper: tree.Wood, gap: Int, lower: tree.Wood) -> Tree {
+  Tree { holds: branch('a', 400, upper) + branch('b', 400 - gap, lower) }
+}
+
+test "a whippy branch lowers the sloth to a hold that a stiff one doesn't" {
+  expect try_move(sapling(130, :whippy), "a4 a7 a5 a6", "lh r6") is none
+  expect try_move(sapling(130, :stiff), "a4 a7 a5 a6", "lh r6")
+    == :out_of_reach(Strain { limb: :left_hand, stretch: 102 })
+}
+
+test "a limb reaches its full length, and not a centimeter more" {
+  // The body is 25 cm below the unbending branch, and right above r2.
+  expect try_move(sapling(95, :root), "a4 a1 a2 a3", "lh r2") is none
+  expect try_move(sapling(96, :root), "a4 a1 a2 a3", "lh r2")
+    == :out_of_reach(Strain { limb: :left_hand, stretch: 71 })
+  expect try_move(sapling(85, :root), "a1 a3 a2 a4", "rf r2") is none
+  expect try_move(sapling(86, :root), "a1 a3 a2 a4", "rf r2")
+    == :out_of_reach(Strain { limb: :right_foot, stretch: 61 })
+}
+
+test "a hold takes one claw" {
+  expect try_move(sapling(200, :stiff), "a1 a4 a2 a3", each("lh a2", "lf a2")) == :taken(:left_foot)
+}
+
+test "a move costs its distance and the heaviest load meanwhile" {
+  tree = sapling(200, :root)
+  expect effort(stance(tree, "a1 a4 a2 a3"), move(tree, "lh a5")) == 12 + 3
+}
+
+test "the moves that are listed are just those that aren't refused" {
+  tree = two_branches(each(:stiff, :whippy), each(60, 110), each(:stiff, :whippy))
+  held = stance(tree, each("a4 a7 a5 a6", "b5 a7 a5 a6", "a5 b7 b5 b6"))
+  every_move = Limb.all.flat_map(limb => tree.holds.map(hold => Move { limb, hold }))
+  expect allowed(tree, held) == every_move.filter(move => refusal(held, move) is none)
+}
+
+// In these two, the same move is allowed on wood that doesn't bend.
+test "a move is refused if the bending after the new grip would overstretch a limb" {
+  expect try_move(two_branches(:whippy, 90, :whippy), "b5 a6 a5 b6", "rh b7")
+    == :cannot_hold(Strain { limb: :left_foot, stretch: 66 })
+  expect try_move(two_branches(:root, 90, :root), "b5 a6 a5 b6", "rh b7") is none
+}
+
+test "a move is refused if the bending after letting go would overstretch a limb" {
+  expect try_move(two_branches(:stiff, 100, :whippy), "b5 a6 a5 b6", "rh b4")
+    == :cannot_let_go(Strain { limb: :left_foot, stretch: 62 })
+  expect strain(Pose(stance(two_branches(:stiff, 100, :whippy), "b5 a6 a5 b6"))) is none
+  expect try_move(two_branches(:root, 100, :root), "b5 a6 a5 b6", "rh b4") is none
+}
