@@ -9,10 +9,10 @@ pub const weight = 6000
 const dangle = 25
 
 pub table Limb | code: Str | title: Str   | reach: Int {
-  left_hand    | "lh"      | "left hand"  | 70
-  right_hand   | "rh"      | "right hand" | 70
-  left_foot    | "lf"      | "left foot"  | 60
-  right_foot   | "rf"      | "right foot" | 60
+  left_hand    | "lh"      | "left hand"  | 80
+  right_hand   | "rh"      | "right hand" | 80
+  left_foot    | "lf"      | "left foot"  | 70
+  right_foot   | "rf"      | "right foot" | 70
 }
 
 pub data Point { x: Int, y: Int }
