@@ -3,7 +3,7 @@ import ./pose { Limb, Point, Pose }
 import ./tree { Hold, Tree, Wood, max_spread }
 
 // The size of a character, in centimeters.
-pub const column_width = 8
+const column_width = 8
 const row_height = 20
 
 // This leaves room for the longest branch and its letter, in 80 columns.
