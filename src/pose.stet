@@ -43,6 +43,8 @@ pub type Pose {
 
 pub fn Pose.new(stance: Stance, lifted: Limb? = none) -> Pose {
   claim result.stance == stance and result.lifted == lifted
+  claim never panics
+  claim terminates
 
   loads = share_weight(stance, pulls(stance, lifted))
   claws = arrays.map(stance, hold => bent(hold, stance, loads))

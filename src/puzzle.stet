@@ -1,0 +1,70 @@
+// A tree that's fit to play, with a way down that has been checked. Growth and the search only
+// propose: nothing that they get wrong can make a Puzzle with no way down.
+import arrays
+import random
+import ./growth
+import ./moves { Move, is_comfortable }
+import ./pose { Pose, Stance }
+import ./search { easiest_descent }
+import ./tree { Hold, Tree }
+
+pub type Puzzle {
+  pub readonly tree: Tree,
+  pub readonly start: Stance,
+  pub readonly descent: List<Move>,
+}
+  claim is_comfortable(Pose(@start))
+  claim is_descent(@tree, @start, @descent)
+
+// Plays the descent by the rules that the player has to follow. Each move has to be to a hold of
+// this tree, none may be refused, and the last has to leave a claw on the ground.
+fn is_descent(tree: Tree, start: Stance, descent: [Move]) -> Bool {
+  move = descent.first() else return moves.is_down(start)
+  tree.holds.has(move.hold)
+    and moves.refusal(start, move) is none
+    and is_descent(tree, moves.after(start, move), descent[1..])
+}
+
+// Returns none if the sloth can't hang at `start`, or can't get down from there.
+pub fn Puzzle.solve(tree: Tree, start: Stance) -> Puzzle? {
+  if moves.strain(Pose(start)) is not none { return none }
+  descent = try easiest_descent(tree, start)
+  if not is_descent(tree, start, descent) { panic("the search broke the rules") }
+  Puzzle { tree, start, descent }
+}
+
+// Grows trees until one makes a good puzzle, which about one in eight does.
+pub fn Puzzle.from_seed(seed: u64) -> Puzzle {
+  var rng = random.new(seed)
+  loop {
+    tree = growth.grow(edit rng)
+
+    // The sloth wakes on the top branch, by the trunk, with its feet between its hands.
+    perch = tree.holds[..4].sorted_by(hold => hold.x)
+    puzzle = Puzzle.solve(tree, [perch[0], perch[3], perch[1], perch[2]]) else continue
+    if puzzle.crosses_trunk() and puzzle.needs_sag() { return puzzle }
+  }
+}
+
+// Dropping straight down one side is dull.
+fn Puzzle.crosses_trunk(self) -> Bool {
+  @descent.any(move => move.hold.x.sign() != @start[0].x.sign())
+}
+
+// There would be no way down if the branches didn't bend.
+fn Puzzle.needs_sag(self) -> Bool {
+  easiest_descent(Tree { holds: @tree.holds.map(rigid) }, arrays.map(@start, rigid)) is none
+}
+
+fn rigid(hold: Hold) -> Hold { Hold { ..hold, wood: :root } }
+
+// The least effort that gets the sloth down.
+pub fn Puzzle.par(self) -> Int {
+  var stance = @start, total = 0
+  for move in @descent {
+    total += moves.effort(stance, move)
+    stance = moves.after(stance, move)
+  }
+
+  total
+}
