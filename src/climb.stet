@@ -1,0 +1,57 @@
+// One player's way down one puzzle: where the sloth is, what it has spent, and how to go back.
+import ./moves { Move, is_allowed, is_comfortable }
+import ./pose { Pose }
+import ./puzzle { Puzzle }
+
+// The sloth between moves, with all the effort that it has spent so far.
+pub type Rest { pub readonly pose: Pose, pub readonly effort: Int }
+  // It's never left with a claw loose, or a limb stretched past its reach.
+  claim @pose.lifted is none and is_comfortable(@pose)
+
+pub type Climb {
+  pub readonly puzzle: Puzzle,
+  pub readonly now: Rest,
+  pub readonly past: List<Rest>,
+}
+
+pub fn Climb.new(take puzzle: Puzzle) -> Climb {
+  claim result.puzzle == old puzzle and result.now.pose.stance == result.puzzle.start
+  claim result.now.effort == 0 and result.past.is_empty()
+
+  now = Rest { pose: Pose(puzzle.start), effort: 0 }
+  Climb { puzzle, now, past: [] }
+}
+
+pub fn Climb.is_down(self) -> Bool { moves.is_down(@now.pose.stance) }
+
+// Returns the effort that the move took, or fails with a Refusal.
+pub fn Climb.make(edit self, move: Move) -> Int {
+  require @puzzle.tree.holds.has(move.hold)
+  claim succeeds == is_allowed(old @now.pose.stance, move)
+  claim if fails { identical(self, old self) }
+  claim if succeeds {
+    @now.pose.stance == moves.after(old @now.pose.stance, move)
+      and result > 0
+      and @now.effort == old @now.effort + result
+      and @past == old @past + [old @now]
+  }
+
+  stance = @now.pose.stance
+  if moves.refusal(stance, move) is some(refusal) { fail refusal }
+
+  effort = moves.effort(stance, move)
+  @past.push(@now)
+  @now = Rest { pose: Pose(moves.after(stance, move)), effort: @now.effort + effort }
+  effort
+}
+
+// Returns false if there's no move to take back.
+pub fn Climb.undo(edit self) -> Bool {
+  claim result == (old @past.size > 0)
+  claim if result { old @past == @past + [@now] } else { identical(self, old self) }
+
+  @now = @past.pop() else return false
+  true
+}
+
+pub fn Climb.restart(edit self) { self = Climb(@puzzle) }
