@@ -26,7 +26,7 @@ pub fn Climb.is_down(self) -> Bool { moves.is_down(@now.pose.stance) }
 
 // Returns the effort that the move took, or fails with a Refusal.
 pub fn Climb.make(edit self, move: Move) -> Int {
-  require @puzzle.tree.holds.has(move.hold)
+  proved require @puzzle.tree.holds.has(move.hold)
   claim succeeds == is_allowed(old @now.pose.stance, move)
   claim if fails { identical(self, old self) }
   claim if succeeds {

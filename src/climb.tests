@@ -1,10 +1,5 @@
 import ./pose { Limb }
-import ./samples { move, sapling, stance }
-
-fn small_climb() -> Climb {
-  tree = sapling(130, :whippy)
-  Climb(Puzzle.solve(tree, stance(tree, "a1 a4 a2 a3")) else panic("no descent"))
-}
+import ./samples { move, small_climb }
 
 test "the checked descent gets the sloth down at par" {
   var climb = small_climb()

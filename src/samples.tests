@@ -1,6 +1,8 @@
 // Small trees for the tests.
+import ./climb { Climb }
 import ./moves { Move }
 import ./pose { Limb, Stance }
+import ./puzzle { Puzzle }
 import ./tree { Height, Hold, Tree, Wood }
 
 // A level branch on the right, with seven holds from 30 cm to 210 cm.
@@ -26,3 +28,10 @@ pub fn move(tree: Tree, typed: Str) -> Move {
   limb = Limb.all.first_where(limb => typed.starts_with(limb.code)) else panic("no such limb")
   Move { limb, hold: hold(tree, typed[3..]) }
 }
+
+pub fn climb_from(tree: Tree, names: Str) -> Climb {
+  Climb(Puzzle.solve(tree, stance(tree, names)) else panic("no descent"))
+}
+
+// The sloth has to walk out along one whippy branch, until it sags to within reach of the roots.
+pub fn small_climb() -> Climb { climb_from(sapling(130, :whippy), "a1 a4 a2 a3") }

@@ -1,0 +1,39 @@
+// Answers each line that the player types.
+import ./climb { Climb }
+import ./commands
+import ./moves { Move }
+import ./pose { Limb }
+import ./wording
+
+pub data Reply { text: Text, is_last: Bool = false }
+
+pub fn respond(edit climb: Climb, line: Str) -> Reply {
+  command = commands.parse(line) else return Reply { text: "That isn't a command. Try help." }
+  match command {
+    :grip(limb, hold) => grip(edit climb, limb, hold)
+    :undo => Reply {
+      text: if climb.undo() { wording.scene(climb) } else { "There's no move to undo." },
+    }
+    :restart => {
+      climb.restart()
+      Reply { text: wording.scene(climb) }
+    }
+    :look => Reply { text: wording.scene(climb) }
+    :help => Reply { text: wording.help }
+    :quit => Reply { text: "It can wait another day.", is_last: true }
+  }
+}
+
+fn grip(edit climb: Climb, limb: Limb, name: Str) -> Reply {
+  hold = climb.puzzle.tree.hold_named(name) else return Reply {
+    text: "There's no such hold. Give a branch's letter and a number, like a2.",
+  }
+
+  (move, before) = (Move { limb, hold }, climb.now.pose)
+  effort = climb.make(move) catch refusal { return Reply { text: wording.refused(move, refusal) } }
+
+  var lines: List<Text> = [wording.scene(climb), wording.moved(move, effort)]
+  lines += wording.bending(climb.puzzle.tree, before, climb.now.pose)
+  if climb.is_down() { lines.push(wording.arrival(climb)) }
+  Reply { text: lines.join("\n"), is_last: climb.is_down() }
+}

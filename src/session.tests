@@ -1,0 +1,56 @@
+import ./samples { small_climb }
+
+// Returns the reply to the last of these lines, which commas separate.
+fn play(edit climb: Climb, typed: Str) -> Reply {
+  var reply = Reply { text: "" }
+  for line in typed.split(',') { reply = respond(edit climb, line) }
+  reply
+}
+
+fn reply_to(typed: Str) -> Reply {
+  var climb = small_climb()
+  play(edit climb, typed)
+}
+
+test "a move redraws the tree, and reports the loads, the effort and the bending" {
+  expect reply_to("lh a5").text.lines() == [
+    `                                    &&&&&&&`,
+    `                                  &&&&\|/&&&&`,
+    `                                      |#|a1~~`,
+    `                                      |#|    LF~~RF~~RH~LH~~`,
+    `                                      |#|      \__(-.-)_/   a6~~~7 a`,
+    `                                      |#|`,
+    `                                      |#|`,
+    `                                      |#|`,
+    `                                      |#|`,
+    `_____________________________________/###\1___2___3___4__5___6___7 r___________`,
+    `lh left hand  on a5  1,322 g  47/80 cm  -> a1`,
+    `rh right hand on a4  1,679 g  22/80 cm  -> a6`,
+    `lf left foot  on a2  1,322 g  52/70 cm  -> a6`,
+    `rf right foot on a3  1,677 g  27/70 cm`,
+    `Effort 16 after 1 move. Par is 63.`,
+    `Your left hand closes on a5, for 16 effort.`,
+    `The tip of branch a sinks 14 cm.`,
+  ]
+}
+
+test "a line that can't be followed gets a reason" {
+  expect reply_to("lh a2") == Reply { text: "No: your left foot is already on a2." }
+  expect reply_to("lh r3").text
+    == "No: reaching r3 would stretch your left hand to 103 cm, past its 80."
+  expect reply_to("lh z9").text.starts_with("There's no such hold.")
+  expect reply_to("jump").text == "That isn't a command. Try help."
+  expect reply_to("undo").text == "There's no move to undo."
+}
+
+test "undo and restart draw the earlier scene again" {
+  expect reply_to("lh a5, lf a6, undo") == reply_to("lh a5, look")
+  expect reply_to("lh a5, lf a6, restart") == reply_to("look")
+}
+
+test "the game ends on the ground, and compares the effort with par" {
+  best = small_climb().puzzle.descent.map(move => move.name()).join(",")
+  (direct, wandering) = (reply_to(best), reply_to("lh a5, lh a1, {best}"))
+  expect direct.is_last and direct.text.ends_with("No sloth could have done less.")
+  expect wandering.is_last and wandering.text.ends_with("That's 32 over par.")
+}

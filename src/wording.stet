@@ -1,0 +1,93 @@
+// What the game says to the player. No text here ends with a newline.
+import ./climb { Climb }
+import ./moves { Move, Refusal, Strain }
+import ./picture
+import ./pose { Limb, Pose, weight }
+import ./tree { Tree }
+
+pub fn welcome(seed: u64) -> Text {
+  """
+    THE SLOTH GOES DOWN (tree {seed})
+    It's that day of the week. Get a claw to a root, r or s, one limb at a time.
+    You weigh {weight.with_commas()} g, and branches bend: === is stiff, --- springy, ~~~ whippy.
+    """
+}
+
+pub const help: Text = """
+  lh c3    move a limb (lh, rh, lf or rf) to hold 3 on branch c
+  undo     take back a move, and its effort (or u)
+  restart  go back to the top
+  look     draw the tree again (or an empty line)
+  quit     stop (or q)
+
+  A branch sinks more the further out you hang, and springs back as you leave it.
+  === is stiff, --- is springy and ~~~ is whippy. High claws carry the most.
+  A move costs 1 for each 10 cm that the claw travels, and 1 for each kilogram
+  on your hardest-working claw meanwhile. Par is the least that gets you down.
+  """
+
+// The tree, each limb's state and choices, and the effort so far.
+pub fn scene(climb: Climb) -> Text {
+  pose = climb.now.pose
+  choices = moves.allowed(climb.puzzle.tree, pose.stance)
+  offered = if climb.is_down() { choices[..0] } else { choices[..] }
+
+  var lines: List<Text> = [picture.draw(climb.puzzle.tree, pose, offered.map(move => move.hold))]
+  for limb in Limb.all {
+    names = offered.filter(move => move.limb == limb).map(move => move.hold.name()).join(" ")
+    lines.push(limb_state(pose, limb) + if names.is_empty() { "" } else { "  -> {names}" })
+  }
+
+  made = climb.past.size.with_noun("move", "moves")
+  lines.push("Effort {climb.now.effort} after {made}. Par is {climb.puzzle.par()}.")
+  lines.join("\n")
+}
+
+fn limb_state(pose: Pose, limb: Limb) -> Text {
+  hold = pose.stance[Int(limb)]
+  load = pose.loads[Int(limb)].with_commas().pad_start(5)
+  stretch = "{pose.stretch_to(hold)}".pad_start(2)
+  "{limb.code} {limb.title.pad_end(10)} on {hold.name()}  {load} g  {stretch}/{limb.reach} cm"
+}
+
+pub fn prompt(climb: Climb) -> Text {
+  example = moves.allowed(climb.puzzle.tree, climb.now.pose.stance).first()
+    else return "No limb can move. Type undo, restart or quit."
+
+  "Next grip? Type one like \"{example.name()}\", or undo, help or quit."
+}
+
+pub fn moved(move: Move, effort: Int) -> Text {
+  "Your {move.limb.title} closes on {move.hold.name()}, for {effort} effort."
+}
+
+// A line for each branch whose tip has moved.
+pub fn bending(tree: Tree, before: Pose, after: Pose) -> List<Text> {
+  tree.holds.chunks_by(hold => hold.branch).filter_map(branch => {
+    tip = branch[branch.size - 1]
+    rise = after.place(tip).y - before.place(tip).y
+    if rise == 0 { return none }
+    verb = if rise > 0 { "springs up" } else { "sinks" }
+    "The tip of branch {Char(tip.branch)} {verb} {rise.abs()} cm."
+  })
+}
+
+pub fn refused(move: Move, refusal: Refusal) -> Text {
+  hold = move.hold.name()
+  match refusal {
+    :taken(limb) => "No: your {limb.title} is already on {hold}."
+    :cannot_let_go(strain) => "No: letting go {overstretches(strain)}."
+    :out_of_reach(strain) => "No: reaching {hold} {overstretches(strain)}."
+    :cannot_hold(strain) => "No: settling onto {hold} {overstretches(strain)}."
+  }
+}
+
+fn overstretches(strain: Strain) -> Text {
+  "would stretch your {strain.limb.title} to {strain.stretch} cm, past its {strain.limb.reach}"
+}
+
+pub fn arrival(climb: Climb) -> Text {
+  over = climb.now.effort - climb.puzzle.par()
+  verdict = if over == 0 { "No sloth could have done less." } else { "That's {over} over par." }
+  "The ground! You do what you came for. {verdict}"
+}
