@@ -2,6 +2,7 @@
 import ./moves { Move, is_allowed, is_comfortable }
 import ./pose { Pose }
 import ./puzzle { Puzzle }
+import ./search { easiest_descent }
 
 // The sloth between moves, with all the effort that it has spent so far.
 pub type Rest { pub readonly pose: Pose, pub readonly effort: Int }
@@ -55,3 +56,17 @@ pub fn Climb.undo(edit self) -> Bool {
 }
 
 pub fn Climb.restart(edit self) { self = Climb(@puzzle) }
+
+pub type Hint = grip(Move) | go_back(count: Int)
+
+// The first move of the easiest way down, or else the fewest moves to undo for there to be one.
+pub fn Climb.hint(self) -> Hint {
+  require not @is_down()
+
+  if easiest_descent(@puzzle.tree, @now.pose.stance) is some(descent) { return :grip(descent[0]) }
+
+  // No move leads out of a dead end, so the rests that have a way down all come first.
+  hopeful =
+    @past.partition_point(rest => { easiest_descent(@puzzle.tree, rest.pose.stance) is not none })
+  :go_back(@past.size - hopeful + 1)
+}

@@ -1,9 +1,10 @@
 // Reads what the player types.
 import ./pose { Limb }
 
-pub type Command = grip(Limb, hold: Text) | undo | restart | look | help | quit
+pub type Command = grip(Limb, hold: Text) | hint | undo | restart | look | help | quit
 
 table plain_command(word: Str) -> Command? {
+  "hint" or "h" => :hint
   "undo" or "u" => :undo
   "restart"     => :restart
   "look"        => :look

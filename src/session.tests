@@ -54,3 +54,8 @@ test "the game ends on the ground, and compares the effort with par" {
   expect direct.is_last and direct.text.ends_with("No sloth could have done less.")
   expect wandering.is_last and wandering.text.ends_with("That's 32 over par.")
 }
+
+test "a hint names a move, and doesn't make it" {
+  expect reply_to("hint") == Reply { text: "Try {small_climb().puzzle.descent[0].name()}." }
+  expect reply_to("hint, look") == reply_to("look")
+}

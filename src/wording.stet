@@ -1,5 +1,5 @@
 // What the game says to the player. No text here ends with a newline.
-import ./climb { Climb }
+import ./climb { Climb, Hint }
 import ./moves { Move, Refusal, Strain }
 import ./picture
 import ./pose { Limb, Pose, weight }
@@ -15,6 +15,7 @@ pub fn welcome(seed: u64) -> Text {
 
 pub const help: Text = """
   lh c3    move a limb (lh, rh, lf or rf) to hold 3 on branch c
+  hint     ask for the best next grip (or h)
   undo     take back a move, and its effort (or u)
   restart  go back to the top
   look     draw the tree again (or an empty line)
@@ -54,7 +55,7 @@ pub fn prompt(climb: Climb) -> Text {
   example = moves.allowed(climb.puzzle.tree, climb.now.pose.stance).first()
     else return "No limb can move. Type undo, restart or quit."
 
-  "Next grip? Type one like \"{example.name()}\", or undo, help or quit."
+  "Next grip? Type one like \"{example.name()}\", or hint, undo, help or quit."
 }
 
 pub fn moved(move: Move, effort: Int) -> Text {
@@ -84,6 +85,13 @@ pub fn refused(move: Move, refusal: Refusal) -> Text {
 
 fn overstretches(strain: Strain) -> Text {
   "would stretch your {strain.limb.title} to {strain.stretch} cm, past its {strain.limb.reach}"
+}
+
+pub fn advice(hint: Hint) -> Text {
+  match hint {
+    :grip(move) => "Try {move.name()}."
+    :go_back(count) => "There's no way down from here. Undo {count.with_noun("move", "moves")}."
+  }
 }
 
 pub fn arrival(climb: Climb) -> Text {
