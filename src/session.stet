@@ -11,6 +11,7 @@ pub fn respond(edit climb: Climb, line: Str) -> Reply {
   command = commands.parse(line) else return Reply { text: "That isn't a command. Try help." }
   match command {
     :grip(limb, hold) => grip(edit climb, limb, hold)
+    :preview(limb) => Reply { text: wording.preview(climb, limb) }
     :hint => Reply { text: wording.advice(climb.hint()) }
     :undo => Reply {
       text: if climb.undo() { wording.scene(climb) } else { "There's no move to undo." },

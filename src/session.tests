@@ -1,4 +1,5 @@
-import ./samples { small_climb }
+import ./samples { branch, climb_from, small_climb }
+import ./tree { Tree }
 
 // Returns the reply to the last of these lines, which commas separate.
 fn play(edit climb: Climb, typed: Str) -> Reply {
@@ -58,4 +59,23 @@ test "the game ends on the ground, and compares the effort with par" {
 test "a hint names a move, and doesn't make it" {
   expect reply_to("hint") == Reply { text: "Try {small_climb().puzzle.descent[0].name()}." }
   expect reply_to("hint, look") == reply_to("look")
+}
+
+test "a preview shows a limb's choices, and changes nothing" {
+  shown = reply_to("lh").text
+  expect not shown.contains("LH") and shown.ends_with("It can grip a5, for 16 effort.")
+  expect reply_to("rh").text.contains("The tip of branch a springs up")
+  expect reply_to("rh").text.ends_with("It has nowhere else to go.")
+  expect reply_to("lh, look") == reply_to("look")
+}
+
+test "a limb that can't let go says which other would be overstretched" {
+  tree = Tree {
+    holds: branch('a', 220, :stiff) + branch('b', 100, :whippy) + branch('r', 0, :root),
+  }
+
+  var climb = climb_from(tree, "b5 a6 a5 b6")
+  reason = "would stretch your left foot to 71 cm, past its 70."
+  expect play(edit climb, "rh").text == "Letting go {reason}"
+  expect play(edit climb, "rh b4").text == "No: letting go {reason}"
 }

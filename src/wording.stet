@@ -15,6 +15,7 @@ pub fn welcome(seed: u64) -> Text {
 
 pub const help: Text = """
   lh c3    move a limb (lh, rh, lf or rf) to hold 3 on branch c
+  lh       see the tree as it would be if that limb let go, and each grip's cost
   hint     ask for the best next grip (or h)
   undo     take back a move, and its effort (or u)
   restart  go back to the top
@@ -49,6 +50,27 @@ fn limb_state(pose: Pose, limb: Limb) -> Text {
   load = pose.loads[Int(limb)].with_commas().pad_start(5)
   stretch = "{pose.stretch_to(hold)}".pad_start(2)
   "{limb.code} {limb.title.pad_end(10)} on {hold.name()}  {load} g  {stretch}/{limb.reach} cm"
+}
+
+// The tree as it would be if `limb` let go, which is when its reach is measured.
+pub fn preview(climb: Climb, limb: Limb) -> Text {
+  tree = climb.puzzle.tree
+  stance = climb.now.pose.stance
+  reaching = Pose(stance, limb)
+  if moves.strain(reaching) is some(strain) { return "Letting go {overstretches(strain)}." }
+
+  choices = moves.allowed(tree, stance).filter(move => move.limb == limb)
+  var lines: List<Text> = [
+    picture.draw(tree, reaching, choices.map(move => move.hold)),
+    "Suppose that your {limb.title} lets go.",
+  ]
+  lines += bending(tree, climb.now.pose, reaching)
+  for move in choices {
+    lines.push("It can grip {move.hold.name()}, for {moves.effort(stance, move)} effort.")
+  }
+
+  if choices.is_empty() { lines.push("It has nowhere else to go.") }
+  lines.join("\n")
 }
 
 pub fn prompt(climb: Climb) -> Text {
