@@ -1,3 +1,5 @@
+import random
+import ./puzzle { Puzzle }
 import ./samples { branch, climb_from, small_climb }
 import ./tree { Tree }
 
@@ -78,4 +80,21 @@ test "a limb that can't let go says which other would be overstretched" {
   reason = "would stretch your left foot to 71 cm, past its 70."
   expect play(edit climb, "rh").text == "Letting go {reason}"
   expect play(edit climb, "rh b4").text == "No: letting go {reason}"
+}
+
+test "wherever a player wanders, the picture shows the sloth's face and all four claws" {
+  set_time_limit(120s)
+  seed = u64(each(0..3))
+  var climb = Climb(Puzzle.from_seed(seed)), rng = random.new(seed)
+  for _ in 0..500 {
+    choice = rng.choice(moves.allowed(climb.puzzle.tree, climb.now.pose.stance))
+    typed = if not climb.is_down() and choice is some(move) {
+      "{move.limb.code}, {move.name()}"
+    } else {
+      "restart"
+    }
+
+    shown = play(edit climb, typed).text
+    expect ["(-.-)", "LH", "RH", "LF", "RF"].all(part => shown.contains(part))
+  }
 }
