@@ -4,6 +4,7 @@ import server/scenarios { CommandResult, run_command, start_command }
 fn with_game(scene: fn()) { scenarios.run(main, autostart: false, scene) }
 
 test "the game stops at quit, or at the end of its input" with scenarios {
+  set_time_limit(120s)
   with_game(() => {
     opening = run_command("1")
     expect opening.exit_code == 0 and opening.stdout.starts_with("THE SLOTH GOES DOWN (tree 1)\n")
@@ -13,6 +14,7 @@ test "the game stops at quit, or at the end of its input" with scenarios {
 }
 
 test "a random tree can be played again by the seed that it shows" with scenarios {
+  set_time_limit(120s)
   with_game(() => {
     first = run_command("")
     title = first.stdout.lines()[0]
@@ -30,6 +32,7 @@ test "a seed has to be a whole number that fits in 64 bits" with scenarios {
 }
 
 test "a reader that goes away ends the game with 141" with scenarios {
+  set_time_limit(120s)
   with_game(() => {
     process = start_command("1")
     process.close_output()

@@ -8,6 +8,8 @@ import ./pose { Pose, Stance }
 import ./search { easiest_descent }
 import ./tree { Hold, Tree }
 
+const deep_sag = 25  // centimeters
+
 pub type Puzzle {
   pub readonly tree: Tree,
   pub readonly start: Stance,
@@ -33,7 +35,7 @@ pub fn Puzzle.solve(tree: Tree, start: Stance) -> Puzzle? {
   Puzzle { tree, start, descent }
 }
 
-// Grows trees until one makes a good puzzle, which about one in eight does.
+// Grows trees until one makes a good puzzle, which typically takes a few dozen.
 pub fn Puzzle.from_seed(seed: u64) -> Puzzle {
   var rng = random.new(seed)
   loop {
@@ -42,13 +44,27 @@ pub fn Puzzle.from_seed(seed: u64) -> Puzzle {
     // The sloth wakes on the top branch, by the trunk, with its feet between its hands.
     perch = tree.holds[..4].sorted_by(hold => hold.x)
     puzzle = Puzzle.solve(tree, [perch[0], perch[3], perch[1], perch[2]]) else continue
-    if puzzle.crosses_trunk() and puzzle.needs_sag() { return puzzle }
+    if puzzle.crosses_trunk() and puzzle.has_deep_sags() and puzzle.needs_sag() { return puzzle }
   }
 }
 
 // Dropping straight down one side is dull.
 fn Puzzle.crosses_trunk(self) -> Bool {
   @descent.any(move => move.hold.x.sign() != @start[0].x.sign())
+}
+
+// The descent rides two branches down far enough to show in the picture.
+fn Puzzle.has_deep_sags(self) -> Bool {
+  var stance = @start, ridden = Set<u8>()
+  for move in @descent {
+    stance = moves.after(stance, move)
+    pose = Pose(stance)
+    for hold in stance {
+      if hold.y - pose.place(hold).y >= deep_sag { ridden.add(hold.branch) }
+    }
+  }
+
+  ridden.size >= 2
 }
 
 // There would be no way down if the branches didn't bend.

@@ -1,4 +1,4 @@
-import ./samples { move, sapling, stance }
+import ./samples { climb_from, move, sapling, small_climb, stance }
 
 test "the check rejects a descent that stops short, breaks a rule or leaves the tree" {
   tree = sapling(130, :whippy)
@@ -17,7 +17,15 @@ test "there's no puzzle without a way down, or from an overstretched start" {
   expect Puzzle.solve(low, stance(low, "a1 a4 a2 a3")) is not none
 }
 
+test "a sapling is too dull to be offered" {
+  (stiff, whippy) = (climb_from(sapling(90, :stiff), "a1 a4 a2 a3").puzzle, small_climb().puzzle)
+  expect not stiff.needs_sag() and whippy.needs_sag()
+  expect not whippy.has_deep_sags() and not whippy.crosses_trunk()
+}
+
 test "a seed always grows the same puzzle, and the next seed another" {
-  expect Puzzle.from_seed(1) == Puzzle.from_seed(1)
-  expect Puzzle.from_seed(1).tree != Puzzle.from_seed(2).tree
+  set_time_limit(120s)
+  first = Puzzle.from_seed(1)
+  expect first == Puzzle.from_seed(1)
+  expect first.tree != Puzzle.from_seed(2).tree
 }
