@@ -73,19 +73,21 @@ pub fn refusal(stance: Stance, move: Move) -> Refusal? {
   :cannot_hold(try strain(Pose(after(stance, move))))
 }
 
-pub fn allowed(tree: Tree, stance: Stance) -> List<Move> {
+// The moves whose hold is within reach, which is a cheap way to rule out most of the tree.
+pub fn candidates(tree: Tree, stance: Stance) -> List<Move> {
   var found = List<Move>()
   for limb in Limb.all {
     reaching = Pose(stance, limb)
     for hold in tree.holds {
-      // Most holds are far away, and the first test rules them out cheaply.
-      if reaching.can_reach(limb, hold) and refusal(stance, Move { limb, hold }) is none {
-        found.push(Move { limb, hold })
-      }
+      if reaching.can_reach(limb, hold) { found.push(Move { limb, hold }) }
     }
   }
 
   found
+}
+
+pub fn allowed(tree: Tree, stance: Stance) -> List<Move> {
+  candidates(tree, stance).filter(move => refusal(stance, move) is none)
 }
 
 // A point for each 10 cm that the claw travels, and one for each kilogram on the hardest-working

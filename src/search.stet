@@ -29,10 +29,14 @@ pub fn easiest_descent(tree: Tree, start: Stance) -> List<Move>? {
     if least.get(key(stance)) != spent { continue }
     if moves.is_down(stance) { return moves_to(visits, at) }
 
-    for move in moves.allowed(tree, stance) {
+    for move in moves.candidates(tree, stance) {
       next = moves.after(stance, move)
+      known = least.get(key(next)) else Int.max_value()
+
+      // Half the moves lead back to a stance that's done, and needn't be judged.
+      if known <= spent or moves.refusal(stance, move) is not none { continue }
       total = spent + moves.effort(stance, move)
-      if least.get(key(next)) is some(known) and known <= total { continue }
+      if known <= total { continue }
       least[key(next)] = total
       waiting.push((total, visits.size), (a, b) => a < b)
       visits.push(Visit { stance: next, came_by: (at, move) })
