@@ -90,15 +90,16 @@ fn hidden_by_face(center: Cell, holds: [Hold], pose: Pose) -> Int {
   })
 }
 
+// A label runs from its hold toward the trunk, which keeps it clear of the branch's letter.
 fn Canvas.mark(edit self, point: Point, text: Str) {
   cell = cell_at(point)
-  @center(cell.column, cell.row, text)
+  @write(if point.x < 0 { cell.column } else { cell.column + 1 - text.size }, cell.row, text)
 }
 
 // Joins the holds with straight lines, from the trunk outward, and puts the letter past the tip.
 fn Canvas.draw_branch(edit self, holds: [Hold], pose: Pose) {
   outward = holds[0].x.sign()
-  var from = Cell { column: trunk_column, row: cell_at(pose.place(holds[0])).row }
+  var from = cell_at(Point { x: 0, y: holds[0].y })
   for hold in holds {
     to = cell_at(pose.place(hold))
     columns = (to.column - from.column).abs()

@@ -26,3 +26,8 @@ test "at its tip a branch droops, no claw covers the face, and a lifted limb isn
     `                                      |#|                  (-.-)/`,
   ]
 }
+
+test "on the left, a claw at the tip keeps clear of the branch's letter" {
+  tree = Tree { holds: sapling(140, :stiff).holds.map(hold => Hold { ..hold, x: -hold.x }) }
+  expect draw(tree, Pose(stance(tree, "a7 a4 a6 a5")), []).contains(" a LH==LF==RF=RH==3")
+}
