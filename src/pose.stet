@@ -1,6 +1,5 @@
 // How the sloth hangs from its claws: what each one carries, where the bent branches put it, and
 // where that leaves the body. It depends only on what's held, and not on how the sloth got there.
-import arrays
 import ./tree { Grams, Hold, sag }
 
 pub const weight = 6000
@@ -31,6 +30,10 @@ pub fn Point.distance(self, other: Point) -> Int {
 // The hold of each limb, in Limb's order.
 pub type Stance = [Hold; 4]
 
+pub fn per_limb<T, R>(items: [T; 4], f: fn(T) -> R) -> [R; 4] {
+  [f(items[0]), f(items[1]), f(items[2]), f(items[3])]
+}
+
 pub type Pose {
   pub readonly stance: Stance,
   pub readonly lifted: Limb?,  // This limb has let go of its hold in `stance`.
@@ -47,7 +50,7 @@ pub fn Pose.new(stance: Stance, lifted: Limb? = none) -> Pose {
   claim terminates
 
   loads = share_weight(stance, pulls(stance, lifted))
-  claws = arrays.map(stance, hold => bent(hold, stance, loads))
+  claws = per_limb(stance, hold => bent(hold, stance, loads))
   (low, high) = bounds(claws, lifted)
   body = Point { x: (low.x + high.x) / 2, y: min((low.y + high.y) / 2, high.y - dangle) }
   Pose { stance, lifted, loads, body }
@@ -100,8 +103,8 @@ type Pull = Int where it == 0 or 10 <= it <= 700
 fn pulls(stance: Stance, lifted: Limb?) -> [Pull; 4] {
   claim every limb: Limb { (result[Int(limb)] == 0) == (lifted == limb) }
 
-  (low, high) = bounds(arrays.map(stance, hold => Point { x: hold.x, y: hold.y }), lifted)
-  arrays.map(Limb.all, limb => {
+  (low, high) = bounds(per_limb(stance, hold => Point { x: hold.x, y: hold.y }), lifted)
+  per_limb(Limb.all, limb => {
     hold = stance[Int(limb)]
     off_center = (hold.x - (low.x + high.x) / 2).abs()
     if lifted == limb { Pull(0) } else { Pull((60 + hold.y - low.y) * 100 / (100 + off_center)) }
@@ -114,7 +117,7 @@ fn share_weight(stance: Stance, pull: [Pull; 4]) -> [Grams; 4] {
   claim every at in 0..4 { (result[at] == 0) == (pull[at] == 0) }
 
   total = pull[0] + pull[1] + pull[2] + pull[3]
-  var loads = arrays.map(pull, part => Grams(weight * part / total))
+  var loads = per_limb(pull, part => Grams(weight * part / total))
 
   // The grams that rounding left over go to the hardest-working claw. A tie goes by the hold and
   // not the limb, so that swapping left for right changes nothing.

@@ -1,10 +1,9 @@
 // A tree that's fit to play, with a way down that has been checked. Growth and the search only
 // propose: nothing that they get wrong can make a Puzzle with no way down.
-import arrays
 import random
 import ./growth
 import ./moves { Move, is_comfortable }
-import ./pose { Pose, Stance }
+import ./pose { Pose, Stance, per_limb }
 import ./search { easiest_descent }
 import ./tree { Hold, Tree }
 
@@ -35,7 +34,7 @@ pub fn Puzzle.solve(tree: Tree, start: Stance) -> Puzzle? {
   Puzzle { tree, start, descent }
 }
 
-// Grows trees until one makes a good puzzle, which typically takes a few dozen.
+// Grows trees until one makes a good puzzle. Most don't.
 pub fn Puzzle.from_seed(seed: u64) -> Puzzle {
   var rng = random.new(seed)
   loop {
@@ -69,7 +68,7 @@ fn Puzzle.has_deep_sags(self) -> Bool {
 
 // There would be no way down if the branches didn't bend.
 fn Puzzle.needs_sag(self) -> Bool {
-  easiest_descent(Tree { holds: @tree.holds.map(rigid) }, arrays.map(@start, rigid)) is none
+  easiest_descent(Tree { holds: @tree.holds.map(rigid) }, per_limb(@start, rigid)) is none
 }
 
 fn rigid(hold: Hold) -> Hold { Hold { ..hold, wood: :root } }
