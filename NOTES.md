@@ -15,3 +15,16 @@
 4. Weight only bends a branch down, and a branch that I've left springs all the way back.
 5. Undo puts me back exactly where I was, with the effort that I'd spent then.
 6. If I follow the hints, I get to the ground.
+
+## Other rules
+- The sloth weighs 6,000 g. A claw carries more the higher it is, and the nearer the middle.
+- The body hangs midway between the outermost claws, and at least 25 cm below the highest.
+- A hold takes one claw. Limbs may cross, and the trunk and other branches never block them.
+- A move costs 1 for each 10 cm that the claw travels, and 1 for each kilogram on the
+  hardest-working claw meanwhile, both rounded up. Hints, previews and refused moves are free.
+- A tree is only offered if it would have no way down without bending, and its easiest descent
+  crosses the trunk and bends two branches by 25 cm or more.
+- A tree may have dead ends, since a branch can spring out of reach.
+- A seed is a whole number from 0 to 2^64 - 1, and always grows the same tree.
+- Commands ignore case. The game ends with code 0 on the ground, at `quit` or when its input ends,
+  and with 2 for a bad seed or input that can't be read. Nothing is saved.
