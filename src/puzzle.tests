@@ -1,4 +1,4 @@
-import ./samples { climb_from, move, sapling, small_climb, stance }
+import ./samples { climb_from, move, sapling, small_climb, stance, tree_seven }
 
 test "the check rejects a descent that stops short, breaks a rule or leaves the tree" {
   tree = sapling(130, :whippy)
@@ -28,4 +28,12 @@ test "a seed always grows the same puzzle, and the next seed another" {
   first = Puzzle.from_seed(1)
   expect first == Puzzle.from_seed(1)
   expect first.tree != Puzzle.from_seed(2).tree
+}
+
+test "seed 7 still grows the tree that README.md shows" {
+  set_time_limit(120s)
+  puzzle = Puzzle.from_seed(7)
+  expect puzzle.tree == tree_seven()
+  expect puzzle.start == stance(puzzle.tree, "a1 a4 a2 a3")
+  expect puzzle.par() == 455
 }
