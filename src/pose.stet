@@ -22,6 +22,9 @@ pub fn Point.squared_distance(self, other: Point) -> Int {
 
 // Rounds up, so that a limb that's just too far never reads as being at its reach.
 pub fn Point.distance(self, other: Point) -> Int {
+  claim result >= 0 and @squared_distance(other) <= result * result
+  claim result == 0 or (result - 1) * (result - 1) < @squared_distance(other)
+
   squared = @squared_distance(other)
   root = squared.isqrt()
   if root * root == squared { root } else { root + 1 }
@@ -44,8 +47,50 @@ pub type Pose {
   claim @loads[0] + @loads[1] + @loads[2] + @loads[3] == weight
   claim every limb: Limb { (@loads[Int(limb)] == 0) == (@lifted == limb) }
 
+// The least and the greatest of a value that each limb has, among the limbs that are holding on.
+spec fn extremes(values: [Int; 4], lifted: Limb?) -> (Int, Int) {
+  [a, b, c, d] = values
+  (x, y, z) = match lifted {
+    :left_hand => (b, c, d)
+    :right_hand => (a, c, d)
+    :left_foot => (a, b, d)
+    :right_foot => (a, b, c)
+    none => return (min(min(a, b), min(c, d)), max(max(a, b), max(c, d)))
+  }
+
+  (min(x, min(y, z)), max(x, max(y, z)))
+}
+
+// Halfway between the outermost claws that are holding on.
+spec fn middle(stance: Stance, lifted: Limb?) -> Int {
+  (left, right) = extremes([stance[0].x, stance[1].x, stance[2].x, stance[3].x], lifted)
+  (left + right) / 2
+}
+
+// The sags that the four loads cause add up.
+spec fn bent_height(hold: Hold, stance: Stance, loads: [Grams; 4]) -> Int {
+  hold.y
+    - sag(hold, stance[0], loads[0])
+    - sag(hold, stance[1], loads[1])
+    - sag(hold, stance[2], loads[2])
+    - sag(hold, stance[3], loads[3])
+}
+
+// The body is midway between the outermost claws, and at least 25 cm below the highest.
+spec fn hangs_midway(pose: Pose) -> Bool {
+  opaque
+
+  [a, b, c, d] = pose.stance
+  (low, high) =
+    extremes([pose.place(a).y, pose.place(b).y, pose.place(c).y, pose.place(d).y], pose.lifted)
+
+  pose.body.x == middle(pose.stance, pose.lifted)
+    and pose.body.y == min((low + high) / 2, high - 25)
+}
+
 pub fn Pose.new(stance: Stance, lifted: Limb? = none) -> Pose {
   claim result.stance == stance and result.lifted == lifted
+  claim hangs_midway(result)
   claim never panics
   claim terminates
 
@@ -58,6 +103,8 @@ pub fn Pose.new(stance: Stance, lifted: Limb? = none) -> Pose {
 
 // Where any hold of the tree is while the sloth hangs like this.
 pub fn Pose.place(self, hold: Hold) -> Point {
+  claim result.y == bent_height(hold, @stance, @loads)
+
   // A branch only bends down, and only while a claw is holding on to it.
   claim result.x == hold.x and result.y <= hold.y
   claim if result.y != hold.y {
@@ -83,6 +130,11 @@ fn bent(hold: Hold, stance: Stance, loads: [Grams; 4]) -> Point {
 
 // The bottom left and top right corners of the box around the claws that are holding on.
 fn bounds(claws: [Point; 4], lifted: Limb?) -> (Point, Point) {
+  claim (result.0.x, result.1.x)
+    == extremes([claws[0].x, claws[1].x, claws[2].x, claws[3].x], lifted)
+  claim (result.0.y, result.1.y)
+    == extremes([claws[0].y, claws[1].y, claws[2].y, claws[3].y], lifted)
+
   first = claws[if lifted == :left_hand { 1 } else { 0 }]
   var low = first, high = first
   for limb in Limb.all {

@@ -1,4 +1,4 @@
-import ./samples { branch, hold, sapling, stance }
+import ./samples { branch, hold, sapling, stance, tree_seven }
 import ./tree { Tree }
 
 test "the claws over the middle carry the most, and the body hangs below them" {
@@ -31,4 +31,31 @@ test "a distance is rounded up" {
   origin = Point { x: 0, y: 0 }
   expect origin.distance(Point { x: -42, y: 56 }) == 70
   expect origin.distance(Point { x: 70, y: 1 }) == 71
+}
+
+test "on the left, two woods bend by different amounts, and the body hangs between them" {
+  held = stance(tree_seven(), "d6 b6 b7 d5")
+  (on_four, on_three) = (Pose(held), Pose(held, :left_foot))
+  expect on_four.loads == [786, 2543, 2043, 628]
+  expect held.map(hold => on_four.place(hold).y) == [316, 415, 407, 316]
+  expect on_four.body == Point { x: -168, y: 365 }
+  expect on_three.loads == [1139, 3722, 0, 1139]
+  expect on_three.body == Point { x: -156, y: 368 }
+}
+
+test "astride the trunk, the middle moves to the left when the rightmost claw lets go" {
+  held = stance(tree_seven(), "c2 b1 b2 c1")
+  (on_four, on_three) = (Pose(held), Pose(held, :left_hand))
+  expect on_four.loads == [1318, 1648, 1384, 1650] and on_four.body == Point { x: 4, y: 427 }
+  expect on_three.loads == [0, 2312, 1905, 1783] and on_three.body == Point { x: -12, y: 427 }
+}
+
+test "a mirrored sloth carries the same loads, and hangs in the mirrored place" (
+  held: Stance,
+  lifted: Limb?,
+) {
+  pose = Pose(held, lifted)
+  mirrored = Pose(per_limb(held, hold => Hold { ..hold, x: -hold.x }), lifted)
+  expect mirrored.loads == pose.loads
+  expect mirrored.body == Point { ..pose.body, x: -pose.body.x }
 }

@@ -29,14 +29,44 @@ pub fn Tree.hold_named(self, name: Str) -> Hold? { @holds.first_where(hold => ho
 // Makes `give` come out in its stated units: 2 * (200 cm)^3, by 1,000 g, by 10 mm.
 const give_scale = 2 * 200 * 200 * 200 * 1000 * 10
 
+// The textbook deflection of a cantilever, `out` from its fixed end, under a load that's `load_out`
+// from there. It's scaled to centimeters, and rounded down.
+pub spec fn deflection(wood: Wood, out: Int, load: Int, load_out: Int) -> Int {
+  opaque
+
+  bending = if out <= load_out {
+    load * Int(wood.give) * out * out * (3 * load_out - out)
+  } else {
+    load * Int(wood.give) * load_out * load_out * (3 * out - load_out)
+  }
+
+  bending / 160_000_000_000
+}
+
 // How far `hold` sinks when `load` hangs from `loaded`. A branch bends as a beam that's fixed at
 // one end does: it curves as far as the load, and runs straight from there.
 pub fn sag(hold: Hold, loaded: Hold, load: Grams) -> Int {
   claim 0 <= result <= 1000
   claim if load == 0 or hold.branch != loaded.branch { result == 0 }
+  claim if hold.branch == loaded.branch {
+    result == deflection(hold.wood, hold.x.abs(), load, loaded.x.abs())
+  } by {
+    cases hold.x.abs() <= loaded.x.abs()
+  }
 
   if hold.branch != loaded.branch { return 0 }
   near = min(hold.x.abs(), loaded.x.abs())
   far = max(hold.x.abs(), loaded.x.abs())
   load * Int(hold.wood.give) * near * near * (3 * far - near) / give_scale
+}
+
+// Branches do bend, by what their wood's `give` says, on either side of the trunk.
+pub proof fn gives_as_stated(hold: Hold, load: Grams) {
+  require hold.x.abs() == 200
+  claim sag(hold, hold, load) == load * Int(hold.wood.give) / 10_000
+}
+
+pub proof fn more_weight_never_lifts(hold: Hold, loaded: Hold, light: Grams, heavy: Grams) {
+  require light <= heavy
+  claim sag(hold, loaded, light) <= sag(hold, loaded, heavy)
 }
