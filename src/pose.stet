@@ -67,6 +67,34 @@ spec fn middle(stance: Stance, lifted: Limb?) -> Int {
   (left + right) / 2
 }
 
+// How strongly a limb draws the weight: 60 and its height above the lowest claw, which is halved by
+// being a meter from the middle.
+spec fn pull_of(stance: Stance, lifted: Limb?, limb: Limb) -> Int {
+  opaque
+
+  (lowest, _) = extremes([stance[0].y, stance[1].y, stance[2].y, stance[3].y], lifted)
+  hold = stance[Int(limb)]
+  off_center = (hold.x - middle(stance, lifted)).abs()
+  if lifted == limb { 0 } else { (60 + hold.y - lowest) * 100 / (100 + off_center) }
+}
+
+// Each load is its pull's share of the weight, rounded down, and at most 3 g that were left over.
+spec fn is_in_proportion(loads: [Grams; 4], pull: [Int; 4]) -> Bool {
+  opaque
+
+  total = pull[0] + pull[1] + pull[2] + pull[3]
+  total > 0 and every at in 0..4 { 0 <= loads[at] - 6000 * pull[at] / total <= 3 }
+}
+
+spec fn pulls_of(stance: Stance, lifted: Limb?) -> [Int; 4] {
+  [
+    pull_of(stance, lifted, :left_hand),
+    pull_of(stance, lifted, :right_hand),
+    pull_of(stance, lifted, :left_foot),
+    pull_of(stance, lifted, :right_foot),
+  ]
+}
+
 // The sags that the four loads cause add up.
 spec fn bent_height(hold: Hold, stance: Stance, loads: [Grams; 4]) -> Int {
   hold.y
@@ -90,6 +118,7 @@ spec fn hangs_midway(pose: Pose) -> Bool {
 
 pub fn Pose.new(stance: Stance, lifted: Limb? = none) -> Pose {
   claim result.stance == stance and result.lifted == lifted
+  claim is_in_proportion(result.loads, pulls_of(stance, lifted))
   claim hangs_midway(result)
   claim never panics
   claim terminates
@@ -99,6 +128,31 @@ pub fn Pose.new(stance: Stance, lifted: Limb? = none) -> Pose {
   (low, high) = bounds(claws, lifted)
   body = Point { x: (low.x + high.x) / 2, y: min((low.y + high.y) / 2, high.y - dangle) }
   Pose { stance, lifted, loads, body }
+}
+
+// A claw that's no lower than another, and no further from the middle, carries at least as much,
+// but for the grams that rounding left over.
+pub proof fn high_and_central_carries_more(
+  stance: Stance,
+  lifted: Limb?,
+  better: Limb,
+  worse: Limb,
+) {
+  require lifted != better
+  require stance[Int(better)].y >= stance[Int(worse)].y
+  require (stance[Int(better)].x - middle(stance, lifted)).abs()
+    <= (stance[Int(worse)].x - middle(stance, lifted)).abs()
+  claim Pose(stance, lifted).loads[Int(better)] >= Pose(stance, lifted).loads[Int(worse)] - 3
+
+  pull = pulls_of(stance, lifted)
+  loads = Pose(stance, lifted).loads
+  total = pull[0] + pull[1] + pull[2] + pull[3]
+  (more, less) = (pull[Int(better)], pull[Int(worse)])
+  prove pull_of(stance, lifted, better) >= pull_of(stance, lifted, worse)
+  prove total > 0 and more >= less
+  prove 6000 * more / total >= 6000 * less / total
+  prove loads[Int(better)] >= 6000 * more / total
+  prove loads[Int(worse)] <= 6000 * less / total + 3
 }
 
 // Where any hold of the tree is while the sloth hangs like this.
@@ -154,6 +208,7 @@ type Pull = Int where it == 0 or 10 <= it <= 700
 // the unbent tree keeps the loads from depending on the sag that they cause.
 fn pulls(stance: Stance, lifted: Limb?) -> [Pull; 4] {
   claim every limb: Limb { (result[Int(limb)] == 0) == (lifted == limb) }
+  claim every limb: Limb { result[Int(limb)] == pull_of(stance, lifted, limb) }
 
   (low, high) = bounds(per_limb(stance, hold => Point { x: hold.x, y: hold.y }), lifted)
   per_limb(Limb.all, limb => {
@@ -167,9 +222,12 @@ fn share_weight(stance: Stance, pull: [Pull; 4]) -> [Grams; 4] {
   require pull[0] + pull[1] + pull[2] + pull[3] > 0
   claim result[0] + result[1] + result[2] + result[3] == weight
   claim every at in 0..4 { (result[at] == 0) == (pull[at] == 0) }
+  claim is_in_proportion(result, [pull[0], pull[1], pull[2], pull[3]])
 
   total = pull[0] + pull[1] + pull[2] + pull[3]
   var loads = per_limb(pull, part => Grams(weight * part / total))
+  prove every at in 0..4 { (loads[at] == 0) == (pull[at] == 0) } by { cases at }
+  prove weight - 3 <= loads[0] + loads[1] + loads[2] + loads[3] <= weight
 
   // The grams that rounding left over go to the hardest-working claw. A tie goes by the hold and
   // not the limb, so that swapping left for right changes nothing.
