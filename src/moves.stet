@@ -30,11 +30,30 @@ pub spec fn is_comfortable(pose: Pose) -> Bool {
   }
 }
 
+// No hold has two claws on it.
+pub spec fn has_four_holds(stance: Stance) -> Bool {
+  [a, b, c, d] = stance
+  a != b and a != c and a != d and b != c and b != d and c != d
+}
+
+pub spec fn is_on(tree: Tree, stance: Stance) -> Bool {
+  every limb: Limb { tree.holds.has(stance[Int(limb)]) }
+}
+
+pub spec fn touches_ground(stance: Stance) -> Bool {
+  any limb: Limb { stance[Int(limb)].y == 0 }
+}
+
 pub spec fn is_allowed(stance: Stance, move: Move) -> Bool {
   not stance.has(move.hold)
     and is_comfortable(Pose(stance, move.limb))
     and reaches(Pose(stance, move.limb), move.limb, move.hold)
     and is_comfortable(Pose(after(stance, move)))
+}
+
+// A move that a player can make on this tree.
+pub spec fn is_open(tree: Tree, stance: Stance, move: Move) -> Bool {
+  tree.holds.has(move.hold) and is_allowed(stance, move)
 }
 
 // The first limb that's holding on and is stretched past its reach.
@@ -75,10 +94,29 @@ pub fn refusal(stance: Stance, move: Move) -> Refusal? {
 
 // The moves whose hold is within reach, which is a cheap way to rule out most of the tree.
 pub fn candidates(tree: Tree, stance: Stance) -> List<Move> {
+  claim every move in result { tree.holds.has(move.hold) }
+  claim every move: Move {
+    if is_open(tree, stance, move) { result.has(move) }
+  }
+
   var found = List<Move>()
-  for limb in Limb.all {
+  for done, limb in Limb.all {
+    invariant every move in found { tree.holds.has(move.hold) }
+    invariant every move: Move {
+      if Int(move.limb) < done and is_open(tree, stance, move) { found.has(move) }
+    }
+
     reaching = Pose(stance, limb)
-    for hold in tree.holds {
+    for at, hold in tree.holds {
+      invariant every move in found { tree.holds.has(move.hold) }
+      invariant every move: Move {
+        if Int(move.limb) < done and is_open(tree, stance, move) { found.has(move) }
+      }
+
+      invariant every tried in tree.holds[..at] {
+        if is_allowed(stance, Move { limb, hold: tried }) { found.has(Move { limb, hold: tried }) }
+      }
+
       if reaching.can_reach(limb, hold) { found.push(Move { limb, hold }) }
     }
   }
@@ -87,13 +125,27 @@ pub fn candidates(tree: Tree, stance: Stance) -> List<Move> {
 }
 
 pub fn allowed(tree: Tree, stance: Stance) -> List<Move> {
+  claim every move: Move { result.has(move) == is_open(tree, stance, move) }
+
   candidates(tree, stance).filter(move => refusal(stance, move) is none)
+}
+
+// How far the claw goes, from where it rested to where it settles.
+spec fn travel(stance: Stance, move: Move) -> Int {
+  Pose(stance).place(stance[Int(move.limb)]).distance(Pose(after(stance, move)).place(move.hold))
+}
+
+spec fn heaviest(pose: Pose) -> Int {
+  claim every load in pose.loads { load <= result }
+
+  max(pose.loads[0], max(pose.loads[1], max(pose.loads[2], pose.loads[3])))
 }
 
 // A point for each 10 cm that the claw travels, and one for each kilogram on the hardest-working
 // claw meanwhile. Both are rounded up.
 pub fn effort(stance: Stance, move: Move) -> Int {
   claim result > 0
+  claim result == (travel(stance, move) + 9) / 10 + (heaviest(Pose(stance, move.limb)) + 999) / 1000
 
   from = Pose(stance).place(stance[Int(move.limb)])
   to = Pose(after(stance, move)).place(move.hold)
@@ -101,4 +153,8 @@ pub fn effort(stance: Stance, move: Move) -> Int {
   from.distance(to).ceil_div(10) + max(max(a, b), max(c, d)).ceil_div(1000)
 }
 
-pub fn is_down(stance: Stance) -> Bool { stance.any(hold => hold.y == 0) }
+pub fn is_down(stance: Stance) -> Bool {
+  claim result == touches_ground(stance)
+
+  stance.any(hold => hold.y == 0)
+}

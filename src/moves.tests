@@ -1,4 +1,4 @@
-import ./samples { branch, hold, move, sapling, stance }
+import ./samples { branch, hold, move, sapling, stance, tree_seven }
 
 fn try_move(tree: Tree, held: Str, typed: Str) -> Refusal? {
   refusal(stance(tree, held), move(tree, typed))
@@ -31,6 +31,23 @@ test "a hold takes one claw" {
 test "a move costs its distance and the heaviest load meanwhile" {
   tree = sapling(200, :root)
   expect effort(stance(tree, "a1 a4 a2 a3"), move(tree, "lh a5")) == 12 + 3
+}
+
+test "a claw's travel is measured on the bent branches, on the left and across the trunk too" {
+  tree = tree_seven()
+
+  // b5 has sunk from 453 cm to 426, and d5 settles at 316, so the claw travels 111 cm and not 135.
+  expect effort(stance(tree, "d6 b6 b7 b5"), move(tree, "rf d5")) == 12 + 3
+  expect effort(stance(tree, "c2 b1 b2 c1"), move(tree, "lh b3")) == 14 + 3
+
+  // The right hand carries 3,722 g while the left foot moves 126 cm.
+  expect effort(stance(tree, "d6 b6 b7 d5"), move(tree, "lf d4")) == 13 + 4
+}
+
+test "any one claw on a root is enough to be down, and a low branch isn't" {
+  tree = sapling(1, :stiff)
+  expect is_down(stance(tree, each("r1 a4 a2 a3", "a1 r4 a2 a3", "a1 a4 r2 a3", "a1 a4 a2 r3")))
+  expect not is_down(stance(tree, "a1 a4 a2 a3"))
 }
 
 test "the moves that are listed are just those that aren't refused" {
