@@ -1,6 +1,7 @@
 // A tree that's fit to play, with a way down that has been checked. Growth and the search only
 // propose: nothing that they get wrong can make a Puzzle with no way down.
 import random
+import ./descent { is_descent, leads_down }
 import ./growth
 import ./moves { Move, is_comfortable }
 import ./pose { Pose, Stance, per_limb }
@@ -15,16 +16,7 @@ pub type Puzzle {
   pub readonly descent: List<Move>,
 }
   claim is_comfortable(Pose(@start))
-  claim is_descent(@tree, @start, @descent)
-
-// Plays the descent by the rules that the player has to follow. Each move has to be to a hold of
-// this tree, none may be refused, and the last has to leave a claw on the ground.
-fn is_descent(tree: Tree, start: Stance, descent: [Move]) -> Bool {
-  move = descent.first() else return moves.is_down(start)
-  tree.holds.has(move.hold)
-    and moves.refusal(start, move) is none
-    and is_descent(tree, moves.after(start, move), descent[1..])
-}
+  claim leads_down(@tree, @start, @descent)
 
 // Returns none if the sloth can't hang at `start`, or can't get down from there.
 pub fn Puzzle.solve(tree: Tree, start: Stance) -> Puzzle? {

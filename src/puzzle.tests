@@ -1,15 +1,5 @@
 import ./samples { climb_from, move, sapling, small_climb, stance, tree_seven }
 
-test "the check rejects a descent that stops short, breaks a rule or leaves the tree" {
-  tree = sapling(130, :whippy)
-  start = stance(tree, "a4 a7 a5 a6")
-  expect is_descent(tree, start, [move(tree, "lh r6")])
-  expect not is_descent(tree, start, [])
-  expect not is_descent(tree, start, [move(tree, "rh a3")])
-  expect not is_descent(tree, start, [move(tree, "lh r1")])
-  expect not is_descent(Tree { holds: tree.holds[..7] }, start, [move(tree, "lh r6")])
-}
-
 test "there's no puzzle without a way down, or from an overstretched start" {
   (high, low) = (sapling(130, :stiff), sapling(60, :stiff))
   expect Puzzle.solve(high, stance(high, "a1 a4 a2 a3")) is none

@@ -1,0 +1,36 @@
+// What a way down is, and the check that a list of moves is one.
+import ./moves { Move, is_open, touches_ground }
+import ./pose { Stance }
+import ./tree { Tree }
+
+// Where these moves leave the sloth.
+pub spec fn end_of(start: Stance, route: [Move]) -> Stance {
+  last = route.last() else return start
+  moves.after(end_of(start, route[..route.size - 1]), last)
+}
+
+// A player could make each of these moves in turn.
+pub spec fn is_route(tree: Tree, start: Stance, route: [Move]) -> Bool {
+  every at, move in route { is_open(tree, end_of(start, route[..at]), move) }
+}
+
+pub spec fn leads_down(tree: Tree, start: Stance, route: [Move]) -> Bool {
+  is_route(tree, start, route) and touches_ground(end_of(start, route))
+}
+
+// Plays the descent by the rules that the player has to follow. Each move has to be to a hold of
+// this tree, none may be refused, and the last has to leave a claw on the ground.
+pub fn is_descent(tree: Tree, start: Stance, descent: [Move]) -> Bool {
+  claim result == leads_down(tree, start, descent)
+
+  var stance = start
+  for at, move in descent {
+    invariant stance == end_of(start, descent[..at])
+    invariant every made in 0..at { is_open(tree, end_of(start, descent[..made]), descent[made]) }
+
+    if not tree.holds.has(move.hold) or moves.refusal(stance, move) is not none { return false }
+    stance = moves.after(stance, move)
+  }
+
+  moves.is_down(stance)
+}
