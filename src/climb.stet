@@ -1,5 +1,5 @@
 // One player's way down one puzzle: where the sloth is, what it has spent, and how to go back.
-import ./moves { Move, is_allowed, is_comfortable }
+import ./moves { Move, has_four_holds, is_allowed, is_comfortable, is_on, touches_ground }
 import ./pose { Pose }
 import ./puzzle { Puzzle }
 import ./search { easiest_descent }
@@ -8,12 +8,18 @@ import ./search { easiest_descent }
 pub type Rest { pub readonly pose: Pose, pub readonly effort: Int }
   // It's never left with a claw loose, or a limb stretched past its reach.
   claim @pose.lifted is none and is_comfortable(@pose)
+  claim has_four_holds(@pose.stance)
+  // How it hangs depends only on what it holds, so a branch keeps no bend from an earlier move.
+  claim @pose == Pose(@pose.stance)
 
 pub type Climb {
   pub readonly puzzle: Puzzle,
   pub readonly now: Rest,
   pub readonly past: List<Rest>,
 }
+  claim is_on(@puzzle.tree, @now.pose.stance)
+  claim every rest in @past { is_on(@puzzle.tree, rest.pose.stance) }
+  claim every method { @puzzle == old @puzzle }
 
 pub fn Climb.new(take puzzle: Puzzle) -> Climb {
   claim result.puzzle == old puzzle and result.now.pose.stance == result.puzzle.start
@@ -23,7 +29,11 @@ pub fn Climb.new(take puzzle: Puzzle) -> Climb {
   Climb { puzzle, now, past: [] }
 }
 
-pub fn Climb.is_down(self) -> Bool { moves.is_down(@now.pose.stance) }
+pub fn Climb.is_down(self) -> Bool {
+  claim result == touches_ground(@now.pose.stance)
+
+  moves.is_down(@now.pose.stance)
+}
 
 // Returns the effort that the move took, or fails with a Refusal.
 pub fn Climb.make(edit self, move: Move) -> Int {
@@ -33,6 +43,7 @@ pub fn Climb.make(edit self, move: Move) -> Int {
   claim if succeeds {
     @now.pose.stance == moves.after(old @now.pose.stance, move)
       and result > 0
+      and result == moves.effort(old @now.pose.stance, move)
       and @now.effort == old @now.effort + result
       and @past == old @past + [old @now]
   }
@@ -55,7 +66,11 @@ pub fn Climb.undo(edit self) -> Bool {
   true
 }
 
-pub fn Climb.restart(edit self) { self = Climb(@puzzle) }
+pub fn Climb.restart(edit self) {
+  claim @now.pose.stance == @puzzle.start and @now.effort == 0 and @past.is_empty()
+
+  self = Climb(@puzzle)
+}
 
 pub type Hint = grip(Move) | go_back(count: Int)
 

@@ -3,7 +3,7 @@
 import random
 import ./descent { is_descent, leads_down }
 import ./growth
-import ./moves { Move, is_comfortable }
+import ./moves { Move, has_four_holds, is_comfortable, is_on }
 import ./pose { Pose, Stance, per_limb }
 import ./search { easiest_descent }
 import ./tree { Hold, Tree }
@@ -15,12 +15,22 @@ pub type Puzzle {
   pub readonly start: Stance,
   pub readonly descent: List<Move>,
 }
+  claim is_on(@tree, @start) and has_four_holds(@start)
   claim is_comfortable(Pose(@start))
   claim leads_down(@tree, @start, @descent)
 
+fn can_hang(tree: Tree, stance: Stance) -> Bool {
+  claim result == (is_on(tree, stance) and has_four_holds(stance) and is_comfortable(Pose(stance)))
+
+  stance.all(hold => tree.holds.has(hold) and stance.count(other => other == hold) == 1)
+    and moves.strain(Pose(stance)) is none
+}
+
 // Returns none if the sloth can't hang at `start`, or can't get down from there.
 pub fn Puzzle.solve(tree: Tree, start: Stance) -> Puzzle? {
-  if moves.strain(Pose(start)) is not none { return none }
+  claim if result is some(puzzle) { puzzle.tree == tree and puzzle.start == start }
+
+  if not can_hang(tree, start) { return none }
   descent = try easiest_descent(tree, start)
   if not is_descent(tree, start, descent) { panic("the search broke the rules") }
   Puzzle { tree, start, descent }

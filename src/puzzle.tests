@@ -7,6 +7,12 @@ test "there's no puzzle without a way down, or from an overstretched start" {
   expect Puzzle.solve(low, stance(low, "a1 a4 a2 a3")) is not none
 }
 
+test "there's no puzzle that starts with two claws on a hold, or with one off the tree" {
+  low = sapling(60, :stiff)
+  expect Puzzle.solve(low, stance(low, each("a1 a1 a2 a3", "a1 a4 a2 a4", "a1 a4 a3 a3"))) is none
+  expect Puzzle.solve(Tree { holds: low.holds[1..] }, stance(low, "a1 a4 a2 a3")) is none
+}
+
 test "a sapling is too dull to be offered" {
   (stiff, whippy) = (climb_from(sapling(90, :stiff), "a1 a4 a2 a3").puzzle, small_climb().puzzle)
   expect not stiff.needs_sag() and whippy.needs_sag()
