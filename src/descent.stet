@@ -18,6 +18,25 @@ pub spec fn leads_down(tree: Tree, start: Stance, route: [Move]) -> Bool {
   is_route(tree, start, route) and touches_ground(end_of(start, route))
 }
 
+pub spec fn effort_of(start: Stance, route: [Move]) -> Int {
+  claim result >= route.size
+
+  last = route.last() else return 0
+  earlier = route[..route.size - 1]
+  effort_of(start, earlier) + moves.effort(end_of(start, earlier), last)
+}
+
+pub proof fn one_more_move(tree: Tree, start: Stance, route: [Move], move: Move) {
+  claim end_of(start, route + [move]) == moves.after(end_of(start, route), move)
+  claim effort_of(start, route + [move])
+    == effort_of(start, route) + moves.effort(end_of(start, route), move)
+  claim is_route(tree, start, route + [move])
+    == (is_route(tree, start, route) and is_open(tree, end_of(start, route), move))
+
+  prove (route + [move])[..route.size] == route
+  prove every at in 0..=route.size { (route + [move])[..at] == route[..at] }
+}
+
 // Plays the descent by the rules that the player has to follow. Each move has to be to a hold of
 // this tree, none may be refused, and the last has to leave a claw on the ground.
 pub fn is_descent(tree: Tree, start: Stance, descent: [Move]) -> Bool {

@@ -145,10 +145,15 @@ spec fn heaviest(pose: Pose) -> Int {
 // claw meanwhile. Both are rounded up.
 pub fn effort(stance: Stance, move: Move) -> Int {
   claim result > 0
+  claim never panics
+  claim terminates
   claim result == (travel(stance, move) + 9) / 10 + (heaviest(Pose(stance, move.limb)) + 999) / 1000
 
   from = Pose(stance).place(stance[Int(move.limb)])
   to = Pose(after(stance, move)).place(move.hold)
+  prove -600 <= from.x - to.x <= 600 and -4600 <= from.y - to.y <= 4600
+  prove (from.x - to.x) * (from.x - to.x) <= 600 * 600
+  prove (from.y - to.y) * (from.y - to.y) <= 4600 * 4600
   [a, b, c, d] = Pose(stance, move.limb).loads
   from.distance(to).ceil_div(10) + max(max(a, b), max(c, d)).ceil_div(1000)
 }

@@ -160,7 +160,7 @@ pub fn Pose.place(self, hold: Hold) -> Point {
   claim result.y == bent_height(hold, @stance, @loads)
 
   // A branch only bends down, and only while a claw is holding on to it.
-  claim result.x == hold.x and result.y <= hold.y
+  claim result.x == hold.x and hold.y - 4000 <= result.y <= hold.y
   claim if result.y != hold.y {
     any limb: Limb { @lifted != limb and @stance[Int(limb)].branch == hold.branch }
   }

@@ -1,7 +1,7 @@
 // A tree that's fit to play, with a way down that has been checked. Growth and the search only
 // propose: nothing that they get wrong can make a Puzzle with no way down.
 import random
-import ./descent { is_descent, leads_down }
+import ./descent { effort_of, end_of, is_descent, leads_down }
 import ./growth
 import ./moves { Move, has_four_holds, is_comfortable, is_on }
 import ./pose { Pose, Stance, per_limb }
@@ -77,8 +77,13 @@ fn rigid(hold: Hold) -> Hold { Hold { ..hold, wood: :root } }
 
 // The least effort that gets the sloth down.
 pub fn Puzzle.par(self) -> Int {
+  claim result == effort_of(@start, @descent)
+
   var stance = @start, total = 0
-  for move in @descent {
+  for at, move in @descent {
+    invariant stance == end_of(@start, @descent[..at])
+      and total == effort_of(@start, @descent[..at])
+
     total += moves.effort(stance, move)
     stance = moves.after(stance, move)
   }
