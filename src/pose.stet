@@ -1,6 +1,8 @@
 // How the sloth hangs from its claws: what each one carries, where the bent branches put it, and
 // where that leaves the body. It depends only on what's held, and not on how the sloth got there.
-import ./tree { Grams, Hold, sag }
+part proofs/pose
+
+import ./tree { Grams, Hold, are_namesakes, sag }
 
 pub const weight = 6000
 
@@ -86,6 +88,23 @@ spec fn is_in_proportion(loads: [Grams; 4], pull: [Int; 4]) -> Bool {
   total > 0 and every at in 0..4 { 0 <= loads[at] - 6000 * pull[at] / total <= 3 }
 }
 
+// Only the claw with the strongest pull gets what's left over, and a tie goes by the holds' names.
+spec fn favors_hardest(stance: Stance, loads: [Grams; 4], pull: [Int; 4]) -> Bool {
+  opaque
+
+  total = pull[0] + pull[1] + pull[2] + pull[3]
+  total > 0 and every at in 0..4 {
+    loads[at] == 6000 * pull[at] / total or every other in 0..4 {
+      not outranks(pull[other], stance[other], pull[at], stance[at])
+    }
+  }
+}
+
+spec fn outranks(pull: Int, hold: Hold, rival_pull: Int, rival: Hold) -> Bool {
+  if pull != rival_pull { return pull > rival_pull }
+  if hold.branch != rival.branch { hold.branch > rival.branch } else { hold.number > rival.number }
+}
+
 spec fn pulls_of(stance: Stance, lifted: Limb?) -> [Int; 4] {
   [
     pull_of(stance, lifted, :left_hand),
@@ -119,6 +138,7 @@ spec fn hangs_midway(pose: Pose) -> Bool {
 pub fn Pose.new(stance: Stance, lifted: Limb? = none) -> Pose {
   claim result.stance == stance and result.lifted == lifted
   claim is_in_proportion(result.loads, pulls_of(stance, lifted))
+  claim favors_hardest(stance, result.loads, pulls_of(stance, lifted))
   claim hangs_midway(result)
   claim never panics
   claim terminates
@@ -223,6 +243,7 @@ fn share_weight(stance: Stance, pull: [Pull; 4]) -> [Grams; 4] {
   claim result[0] + result[1] + result[2] + result[3] == weight
   claim every at in 0..4 { (result[at] == 0) == (pull[at] == 0) }
   claim is_in_proportion(result, [pull[0], pull[1], pull[2], pull[3]])
+  claim favors_hardest(stance, result, [pull[0], pull[1], pull[2], pull[3]])
 
   total = pull[0] + pull[1] + pull[2] + pull[3]
   var loads = per_limb(pull, part => Grams(weight * part / total))
@@ -233,7 +254,9 @@ fn share_weight(stance: Stance, pull: [Pull; 4]) -> [Grams; 4] {
   // not the limb, so that swapping left for right changes nothing.
   var hardest = 0
   for at in 1..4 {
-    invariant every earlier in 0..at { pull[earlier] <= pull[hardest] }
+    invariant every earlier in 0..at {
+      not outranks(pull[earlier], stance[earlier], pull[hardest], stance[hardest])
+    }
 
     (hold, rival) = (stance[at], stance[hardest])
     if (pull[at], hold.branch, hold.number) > (pull[hardest], rival.branch, rival.number) {

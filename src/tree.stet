@@ -21,8 +21,19 @@ pub data Hold { branch: u8, number: u8, x: Across, y: Height, wood: Wood }
 
 pub fn Hold.name(self) -> Text { "{Char(@branch)}{@number}" }
 
+pub spec fn are_namesakes(a: Hold, b: Hold) -> Bool {
+  a.branch == b.branch and a.number == b.number
+}
+
 // Each branch's holds are together, in order from the trunk to the tip.
 pub data Tree { holds: List<Hold> }
+
+// No two different holds have the same name.
+pub spec fn is_well_named(tree: Tree) -> Bool {
+  every a in tree.holds {
+    every b in tree.holds { a == b or not are_namesakes(a, b) }
+  }
+}
 
 pub fn Tree.hold_named(self, name: Str) -> Hold? { @holds.first_where(hold => hold.name() == name) }
 
