@@ -26,6 +26,26 @@ pub spec fn effort_of(start: Stance, route: [Move]) -> Int {
   effort_of(start, earlier) + moves.effort(end_of(start, earlier), last)
 }
 
+// Any list of moves at all, however long.
+pub spec data Route { moves: [Move] }
+
+pub spec fn has_way_down(tree: Tree, start: Stance) -> Bool {
+  opaque
+
+  any route: Route { leads_down(tree, start, route.moves) }
+}
+
+// It leads down, and nothing else does for less effort.
+pub spec fn is_easiest(tree: Tree, start: Stance, route: [Move]) -> Bool {
+  opaque
+
+  leads_down(tree, start, route) and every other: Route {
+    if leads_down(tree, start, other.moves) {
+      effort_of(start, route) <= effort_of(start, other.moves)
+    }
+  }
+}
+
 pub proof fn one_more_move(tree: Tree, start: Stance, route: [Move], move: Move) {
   claim end_of(start, route + [move]) == moves.after(end_of(start, route), move)
   claim effort_of(start, route + [move])

@@ -17,7 +17,7 @@ pub type Refusal =
   | out_of_reach(Strain)
   | cannot_hold(Strain)
 
-spec fn reaches(pose: Pose, limb: Limb, hold: Hold) -> Bool {
+pub spec fn reaches(pose: Pose, limb: Limb, hold: Hold) -> Bool {
   length = if limb is :left_hand | :right_hand { 80 } else { 70 }
   (across, up) = (pose.place(hold).x - pose.body.x, pose.place(hold).y - pose.body.y)
   across * across + up * up <= length * length

@@ -1,12 +1,12 @@
 // A tree that's fit to play, with a way down that has been checked. Growth and the search only
 // propose: nothing that they get wrong can make a Puzzle with no way down.
 import random
-import ./descent { effort_of, end_of, is_descent, leads_down }
+import ./descent { effort_of, end_of, has_way_down, is_descent, is_easiest, leads_down }
 import ./growth
 import ./moves { Move, has_four_holds, is_comfortable, is_on }
 import ./pose { Pose, Stance, per_limb }
 import ./search { easiest_descent }
-import ./tree { Hold, Tree }
+import ./tree { Hold, Tree, is_well_named }
 
 const deep_sag = 25  // centimeters
 
@@ -15,22 +15,32 @@ pub type Puzzle {
   pub readonly start: Stance,
   pub readonly descent: List<Move>,
 }
-  claim is_on(@tree, @start) and has_four_holds(@start)
-  claim is_comfortable(Pose(@start))
+  claim is_well_named(@tree)
+  claim is_perch(@tree, @start)
   claim leads_down(@tree, @start, @descent)
+  claim is_easiest(@tree, @start, @descent)
+
+// Four different holds of the tree, which the sloth can hang from without being overstretched.
+spec fn is_perch(tree: Tree, stance: Stance) -> Bool {
+  is_on(tree, stance) and has_four_holds(stance) and is_comfortable(Pose(stance))
+}
 
 fn can_hang(tree: Tree, stance: Stance) -> Bool {
-  claim result == (is_on(tree, stance) and has_four_holds(stance) and is_comfortable(Pose(stance)))
+  claim result == is_perch(tree, stance)
 
   stance.all(hold => tree.holds.has(hold) and stance.count(other => other == hold) == 1)
     and moves.strain(Pose(stance)) is none
 }
 
-// Returns none if the sloth can't hang at `start`, or can't get down from there.
+// Returns none if two holds share a name, or if the sloth can't hang at `start` or can't get down
+// from there.
 pub fn Puzzle.solve(tree: Tree, start: Stance) -> Puzzle? {
   claim if result is some(puzzle) { puzzle.tree == tree and puzzle.start == start }
+  claim if is_well_named(tree) and is_perch(tree, start) and has_way_down(tree, start) {
+    result is not none
+  }
 
-  if not can_hang(tree, start) { return none }
+  if not tree.has_unique_names() or not can_hang(tree, start) { return none }
   descent = try easiest_descent(tree, start)
   if not is_descent(tree, start, descent) { panic("the search broke the rules") }
   Puzzle { tree, start, descent }

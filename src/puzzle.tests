@@ -1,4 +1,4 @@
-import ./samples { climb_from, move, sapling, small_climb, stance, tree_seven }
+import ./samples { branch, climb_from, move, sapling, small_climb, stance, tree_seven }
 
 test "there's no puzzle without a way down, or from an overstretched start" {
   (high, low) = (sapling(130, :stiff), sapling(60, :stiff))
@@ -11,6 +11,11 @@ test "there's no puzzle that starts with two claws on a hold, or with one off th
   low = sapling(60, :stiff)
   expect Puzzle.solve(low, stance(low, each("a1 a1 a2 a3", "a1 a4 a2 a4", "a1 a4 a3 a3"))) is none
   expect Puzzle.solve(Tree { holds: low.holds[1..] }, stance(low, "a1 a4 a2 a3")) is none
+}
+
+test "there's no puzzle on a tree where two holds share a name" {
+  tree = Tree { holds: sapling(60, :stiff).holds + branch('a', 150, :stiff)[6..] }
+  expect Puzzle.solve(tree, stance(tree, "a1 a4 a2 a3")) is none
 }
 
 test "a sapling is too dull to be offered" {

@@ -35,6 +35,12 @@ pub spec fn is_well_named(tree: Tree) -> Bool {
   }
 }
 
+pub fn Tree.has_unique_names(self) -> Bool {
+  claim result == is_well_named(self)
+
+  @holds.all(a => @holds.all(b => a == b or a.branch != b.branch or a.number != b.number))
+}
+
 pub fn Tree.hold_named(self, name: Str) -> Hold? { @holds.first_where(hold => hold.name() == name) }
 
 // Makes `give` come out in its stated units: 2 * (200 cm)^3, by 1,000 g, by 10 mm.
