@@ -1,4 +1,5 @@
 // One player's way down one puzzle: where the sloth is, what it has spent, and how to go back.
+import ./descent { Route, effort_of, end_of, is_route }
 import ./moves { Move, has_four_holds, is_allowed, is_comfortable, is_on, touches_ground }
 import ./pose { Pose }
 import ./puzzle { Puzzle }
@@ -19,13 +20,48 @@ pub type Climb {
 }
   claim is_on(@puzzle.tree, @now.pose.stance)
   claim every rest in @past { is_on(@puzzle.tree, rest.pose.stance) }
+  claim is_earned(@puzzle, @now) and every rest in @past { is_earned(@puzzle, rest) }
   claim every method { @puzzle == old @puzzle }
+
+// Allowed moves from the start lead to this rest, and its effort is the sum of theirs.
+spec fn is_earned(puzzle: Puzzle, rest: Rest) -> Bool {
+  opaque
+
+  any route: Route { earns(puzzle, route, rest) }
+}
+
+spec fn earns(puzzle: Puzzle, route: Route, rest: Rest) -> Bool {
+  is_route(puzzle.tree, puzzle.start, route.moves)
+    and end_of(puzzle.start, route.moves) == rest.pose.stance
+    and effort_of(puzzle.start, route.moves) == rest.effort
+}
+
+proof fn a_move_earns(puzzle: Puzzle, from: Rest, move: Move, to: Rest) {
+  require is_earned(puzzle, from), moves.is_open(puzzle.tree, from.pose.stance, move)
+  require to.pose.stance == moves.after(from.pose.stance, move)
+  require to.effort == from.effort + moves.effort(from.pose.stance, move)
+  claim is_earned(puzzle, to)
+
+  prove every route: Route {
+    if earns(puzzle, route, from) { is_earned(puzzle, to) }
+  } by {
+    descent.one_more_move(puzzle.tree, puzzle.start, route.moves, move)
+    prove earns(puzzle, Route { moves: route.moves + [move] }, to)
+  }
+}
+
+// Nobody gets down for less than par.
+pub proof fn par_is_never_beaten(climb: Climb) {
+  require climb.is_down()
+  claim climb.now.effort >= effort_of(climb.puzzle.start, climb.puzzle.descent)
+}
 
 pub fn Climb.new(take puzzle: Puzzle) -> Climb {
   claim result.puzzle == old puzzle and result.now.pose.stance == result.puzzle.start
   claim result.now.effort == 0 and result.past.is_empty()
 
   now = Rest { pose: Pose(puzzle.start), effort: 0 }
+  prove earns(puzzle, Route { moves: [] }, now)
   Climb { puzzle, now, past: [] }
 }
 
@@ -54,6 +90,7 @@ pub fn Climb.make(edit self, move: Move) -> Int {
   effort = moves.effort(stance, move)
   @past.push(@now)
   @now = Rest { pose: Pose(moves.after(stance, move)), effort: @now.effort + effort }
+  proof a_move_earns(@puzzle, old @now, move, @now)
   effort
 }
 
