@@ -1,5 +1,5 @@
 // One player's way down one puzzle: where the sloth is, what it has spent, and how to go back.
-import ./descent { Route, effort_of, end_of, is_route }
+import ./descent { Route, effort_of, end_of, has_way_down, is_best, is_route }
 import ./moves { Move, has_four_holds, is_allowed, is_comfortable, is_on, touches_ground }
 import ./pose { Pose }
 import ./puzzle { Puzzle }
@@ -21,7 +21,19 @@ pub type Climb {
   claim is_on(@puzzle.tree, @now.pose.stance)
   claim every rest in @past { is_on(@puzzle.tree, rest.pose.stance) }
   claim is_earned(@puzzle, @now) and every rest in @past { is_earned(@puzzle, rest) }
+  // The history begins at the start, and a dead end is only ever followed by more of them.
+  claim (@past.first() else @now).pose.stance == @puzzle.start
+  claim every rest in @past { is_hopeful(@puzzle, rest) or not is_hopeful(@puzzle, @now) }
+  claim every later in 0..@past.size {
+    every earlier in 0..later {
+      is_hopeful(@puzzle, @past[earlier]) or not is_hopeful(@puzzle, @past[later])
+    }
+  }
   claim every method { @puzzle == old @puzzle }
+
+spec fn is_hopeful(puzzle: Puzzle, rest: Rest) -> Bool {
+  has_way_down(puzzle.tree, rest.pose.stance)
+}
 
 // Allowed moves from the start lead to this rest, and its effort is the sum of theirs.
 spec fn is_earned(puzzle: Puzzle, rest: Rest) -> Bool {
@@ -88,6 +100,7 @@ pub fn Climb.make(edit self, move: Move) -> Int {
   if moves.refusal(stance, move) is some(refusal) { fail refusal }
 
   effort = moves.effort(stance, move)
+  proof descent.no_move_leaves_a_dead_end(@puzzle.tree, stance, move)
   @past.push(@now)
   @now = Rest { pose: Pose(moves.after(stance, move)), effort: @now.effort + effort }
   proof a_move_earns(@puzzle, old @now, move, @now)
@@ -114,11 +127,34 @@ pub type Hint = grip(Move) | go_back(count: Int)
 // The first move of the easiest way down, or else the fewest moves to undo for there to be one.
 pub fn Climb.hint(self) -> Hint {
   require not @is_down()
+  claim (result is :grip(_)) == is_hopeful(@puzzle, @now)
+  claim if result is :grip(move) { is_best(@puzzle.tree, @now.pose.stance, move) }
+  claim if result is :go_back(count) {
+    1 <= count <= @past.size
+      and is_hopeful(@puzzle, @past[@past.size - count])
+      and every fewer in 1..count { not is_hopeful(@puzzle, @past[@past.size - fewer]) }
+  }
 
-  if easiest_descent(@puzzle.tree, @now.pose.stance) is some(descent) { return :grip(descent[0]) }
+  if easiest_descent(@puzzle.tree, @now.pose.stance) is some(found) {
+    proof descent.easiest_begins_best(@puzzle.tree, @now.pose.stance, found)
+    return :grip(found[0])
+  }
 
   // No move leads out of a dead end, so the rests that have a way down all come first.
-  hopeful =
-    @past.partition_point(rest => { easiest_descent(@puzzle.tree, rest.pose.stance) is not none })
-  :go_back(@past.size - hopeful + 1)
+  prove descent.leads_down(@puzzle.tree, @puzzle.start, Route { moves: @puzzle.descent }.moves)
+  prove @past.size > 0 and is_hopeful(@puzzle, @past[0])
+  var hopeful = 0, hopeless = @past.size
+  while hopeless - hopeful > 1 {
+    invariant 0 <= hopeful < hopeless <= @past.size and is_hopeful(@puzzle, @past[hopeful])
+    invariant every at in hopeless..@past.size { not is_hopeful(@puzzle, @past[at]) }
+
+    between = (hopeful + hopeless) / 2
+    if easiest_descent(@puzzle.tree, @past[between].pose.stance) is none {
+      hopeless = between
+    } else {
+      hopeful = between
+    }
+  }
+
+  :go_back(@past.size - hopeful)
 }

@@ -1,4 +1,6 @@
 // What a way down is, and the check that a list of moves is one.
+part proofs/descent
+
 import ./moves { Move, is_open, touches_ground }
 import ./pose { Stance }
 import ./tree { Tree }
@@ -46,15 +48,11 @@ pub spec fn is_easiest(tree: Tree, start: Stance, route: [Move]) -> Bool {
   }
 }
 
-pub proof fn one_more_move(tree: Tree, start: Stance, route: [Move], move: Move) {
-  claim end_of(start, route + [move]) == moves.after(end_of(start, route), move)
-  claim effort_of(start, route + [move])
-    == effort_of(start, route) + moves.effort(end_of(start, route), move)
-  claim is_route(tree, start, route + [move])
-    == (is_route(tree, start, route) and is_open(tree, end_of(start, route), move))
+// The first move of an easiest way down.
+pub spec fn is_best(tree: Tree, start: Stance, move: Move) -> Bool {
+  opaque
 
-  prove (route + [move])[..route.size] == route
-  prove every at in 0..=route.size { (route + [move])[..at] == route[..at] }
+  any rest: Route { is_easiest(tree, start, [move] + rest.moves) }
 }
 
 // Plays the descent by the rules that the player has to follow. Each move has to be to a hold of

@@ -28,7 +28,7 @@ pub fn easiest_descent(tree: Tree, start: Stance) -> List<Move>? {
   proved require is_well_named(tree) and is_on(tree, start) and has_four_holds(start)
   claim if result is some(found) { leads_down(tree, start, found) }
   claim if result is some(found) { is_easiest(tree, start, found) }
-  claim if result is none { not has_way_down(tree, start) }
+  claim (result is not none) == has_way_down(tree, start)
 
   var visits: List<Visit> = [Visit { stance: start, spent: 0, came_by: none }]
   var least = Map.of_pairs([(key(start), 0)])

@@ -217,9 +217,10 @@ proof fn first_down_is_easiest(tree: Tree, start: Stance, visits: [Visit], least
   }
 
   claim leads_down(tree, start, route_to(visits, at))
-  claim is_easiest(tree, start, route_to(visits, at))
+  claim is_easiest(tree, start, route_to(visits, at)) and has_way_down(tree, start)
 
   links_make_a_route(tree, start, visits, at)
+  prove leads_down(tree, start, Route { moves: route_to(visits, at) }.moves)
   prove every other: Route {
     if is_route(tree, start, other.moves) and effort_of(start, other.moves) < visits[at].spent {
       not touches_ground(end_of(start, other.moves))
