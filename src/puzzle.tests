@@ -24,6 +24,28 @@ test "a sapling is too dull to be offered" {
   expect not whippy.has_deep_sags() and not whippy.crosses_trunk()
 }
 
+fn judged(tree: Tree, held: Str) -> (Bool, Bool, Bool) {
+  puzzle = climb_from(tree, held).puzzle
+  (puzzle.crosses_trunk(), puzzle.has_deep_sags(), puzzle.needs_sag())
+}
+
+test "a tree that's offered meets all three tests, whichever side it starts on" {
+  side = each(1, -1)
+  tree = Tree { holds: tree_seven().holds.map(hold => Hold { ..hold, x: side * hold.x }) }
+  expect judged(tree, "a1 a4 a2 a3") == (true, true, true)
+}
+
+test "a tree can fail just one of the tests" {
+  one_sided = Tree {
+    holds: branch('a', 270, :whippy) + branch('b', 130, :whippy) + branch('r', 0, :root),
+  }
+
+  expect judged(one_sided, "a1 a4 a2 a3") == (false, true, true)
+
+  var rng = random.new(3)
+  expect judged(growth.grow(edit rng), "a1 a4 a2 a3") == (true, false, true)
+}
+
 test "a seed always grows the same puzzle, and the next seed another" {
   set_time_limit(120s)
   first = Puzzle.from_seed(1)
@@ -37,4 +59,5 @@ test "seed 7 still grows the tree that README.md shows" {
   expect puzzle.tree == tree_seven()
   expect puzzle.start == stance(puzzle.tree, "a1 a4 a2 a3")
   expect puzzle.par() == 455
+  expect puzzle.crosses_trunk() and puzzle.has_deep_sags() and puzzle.needs_sag()
 }
