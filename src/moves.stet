@@ -17,6 +17,8 @@ pub type Refusal =
   | out_of_reach(Strain)
   | cannot_hold(Strain)
 
+spec fn is_overstretch(strain: Strain) -> Bool { strain.stretch > strain.limb.reach }
+
 pub spec fn reaches(pose: Pose, limb: Limb, hold: Hold) -> Bool {
   length = if limb is :left_hand | :right_hand { 80 } else { 70 }
   (across, up) = (pose.place(hold).x - pose.body.x, pose.place(hold).y - pose.body.y)
@@ -59,6 +61,7 @@ pub spec fn is_open(tree: Tree, stance: Stance, move: Move) -> Bool {
 // The first limb that's holding on and is stretched past its reach.
 pub fn strain(pose: Pose) -> Strain? {
   claim (result is none) == is_comfortable(pose)
+  claim if result is some(found) { pose.lifted != found.limb and is_overstretch(found) }
 
   limb = try Limb.all.first_where(limb => {
     pose.lifted != limb and not pose.can_reach(limb, pose.stance[Int(limb)])
@@ -80,6 +83,10 @@ pub fn after(stance: Stance, move: Move) -> Stance {
 
 pub fn refusal(stance: Stance, move: Move) -> Refusal? {
   claim (result is none) == is_allowed(stance, move)
+  claim if result is some(:taken(limb)) { stance[Int(limb)] == move.hold }
+  claim if result is some(:cannot_let_go(found) | :out_of_reach(found) | :cannot_hold(found)) {
+    is_overstretch(found)
+  }
 
   if stance.find(move.hold) is some(at) { return :taken(Limb.all[at]) }
 

@@ -35,6 +35,7 @@ fn can_hang(tree: Tree, stance: Stance) -> Bool {
 // Returns none if two holds share a name, or if the sloth can't hang at `start` or can't get down
 // from there.
 pub fn Puzzle.solve(tree: Tree, start: Stance) -> Puzzle? {
+  claim if result is some(puzzle) { is_descent(tree, start, puzzle.descent) returned true }
   claim if result is some(puzzle) { puzzle.tree == tree and puzzle.start == start }
   claim if is_well_named(tree) and is_perch(tree, start) and has_way_down(tree, start) {
     result is not none

@@ -8,6 +8,9 @@ import ./wording
 pub data Reply { text: Text, is_last: Bool = false }
 
 pub fn respond(edit climb: Climb, line: Str) -> Reply {
+  // Only a grip, an undo or a restart changes anything, so hints and previews are free.
+  claim commands.parse(line) is some(:grip(_, _) | :undo | :restart) or identical(climb, old climb)
+
   command = commands.parse(line) else return Reply { text: "That isn't a command. Try help." }
   match command {
     :grip(limb, hold) => grip(edit climb, limb, hold)
@@ -27,6 +30,16 @@ pub fn respond(edit climb: Climb, line: Str) -> Reply {
 }
 
 fn grip(edit climb: Climb, limb: Limb, name: Str) -> Reply {
+  // The move that was typed is made if it's allowed, and otherwise nothing changes.
+  spec stance = (old climb).now.pose.stance
+  claim if climb.puzzle.tree.hold_named(name) is some(hold)
+      and moves.is_allowed(stance, Move { limb, hold }) {
+    climb.now.pose.stance == moves.after(stance, Move { limb, hold })
+      and result.is_last == climb.is_down()
+  } else {
+    identical(climb, old climb) and not result.is_last
+  }
+
   hold = climb.puzzle.tree.hold_named(name) else return Reply {
     text: "There's no such hold. Give a branch's letter and a number, like a2.",
   }

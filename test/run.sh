@@ -10,3 +10,9 @@ grep -qF "There's no move to undo." out
 
 head -c 10000000 /dev/zero | tr '\0' x | "$PROGRAM" 0 > out
 grep -qF "That isn't a command." out
+
+# A folder can be opened as standard input, but not read.
+status=0
+"$PROGRAM" 0 < . > out 2> errors || status=$?
+test "$status" = 2
+grep -q '^sloth: ' errors
