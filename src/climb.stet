@@ -58,7 +58,6 @@ proof fn a_move_earns(puzzle: Puzzle, from: Rest, move: Move, to: Rest) {
     if earns(puzzle, route, from) { is_earned(puzzle, to) }
   } by {
     descent.one_more_move(puzzle.tree, puzzle.start, route.moves, move)
-    prove earns(puzzle, Route { moves: route.moves + [move] }, to)
   }
 }
 
@@ -142,7 +141,6 @@ pub fn Climb.hint(self) -> Hint {
 
   // No move leads out of a dead end, so the rests that have a way down all come first.
   prove descent.leads_down(@puzzle.tree, @puzzle.start, Route { moves: @puzzle.descent }.moves)
-  prove @past.size > 0 and is_hopeful(@puzzle, @past[0])
   var hopeful = 0, hopeless = @past.size
   while hopeless - hopeful > 1 {
     invariant 0 <= hopeful < hopeless <= @past.size and is_hopeful(@puzzle, @past[hopeful])

@@ -63,7 +63,6 @@ pub fn is_descent(tree: Tree, start: Stance, descent: [Move]) -> Bool {
   var stance = start
   for at, move in descent {
     invariant stance == end_of(start, descent[..at])
-    invariant every made in 0..at { is_open(tree, end_of(start, descent[..made]), descent[made]) }
 
     if not tree.holds.has(move.hold) or moves.refusal(stance, move) is not none { return false }
     stance = moves.after(stance, move)

@@ -108,14 +108,12 @@ pub fn candidates(tree: Tree, stance: Stance) -> List<Move> {
 
   var found = List<Move>()
   for done, limb in Limb.all {
-    invariant every move in found { tree.holds.has(move.hold) }
     invariant every move: Move {
       if Int(move.limb) < done and is_open(tree, stance, move) { found.has(move) }
     }
 
     reaching = Pose(stance, limb)
     for at, hold in tree.holds {
-      invariant every move in found { tree.holds.has(move.hold) }
       invariant every move: Move {
         if Int(move.limb) < done and is_open(tree, stance, move) { found.has(move) }
       }
@@ -158,9 +156,9 @@ pub fn effort(stance: Stance, move: Move) -> Int {
 
   from = Pose(stance).place(stance[Int(move.limb)])
   to = Pose(after(stance, move)).place(move.hold)
+
+  // Both ends are on the tree, so squaring the gap between them can't overflow.
   prove -600 <= from.x - to.x <= 600 and -4600 <= from.y - to.y <= 4600
-  prove (from.x - to.x) * (from.x - to.x) <= 600 * 600
-  prove (from.y - to.y) * (from.y - to.y) <= 4600 * 4600
   [a, b, c, d] = Pose(stance, move.limb).loads
   from.distance(to).ceil_div(10) + max(max(a, b), max(c, d)).ceil_div(1000)
 }

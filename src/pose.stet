@@ -165,14 +165,10 @@ pub proof fn high_and_central_carries_more(
   claim Pose(stance, lifted).loads[Int(better)] >= Pose(stance, lifted).loads[Int(worse)] - 3
 
   pull = pulls_of(stance, lifted)
-  loads = Pose(stance, lifted).loads
   total = pull[0] + pull[1] + pull[2] + pull[3]
   (more, less) = (pull[Int(better)], pull[Int(worse)])
   prove pull_of(stance, lifted, better) >= pull_of(stance, lifted, worse)
-  prove total > 0 and more >= less
   prove 6000 * more / total >= 6000 * less / total
-  prove loads[Int(better)] >= 6000 * more / total
-  prove loads[Int(worse)] <= 6000 * less / total + 3
 }
 
 // Where any hold of the tree is while the sloth hangs like this.
@@ -247,7 +243,7 @@ fn share_weight(stance: Stance, pull: [Pull; 4]) -> [Grams; 4] {
 
   total = pull[0] + pull[1] + pull[2] + pull[3]
   var loads = per_limb(pull, part => Grams(weight * part / total))
-  prove every at in 0..4 { (loads[at] == 0) == (pull[at] == 0) } by { cases at }
+  prove every at in 0..4 { (loads[at] == 0) == (pull[at] == 0) }
   prove weight - 3 <= loads[0] + loads[1] + loads[2] + loads[3] <= weight
 
   // The grams that rounding left over go to the hardest-working claw. A tie goes by the hold and

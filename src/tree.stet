@@ -67,8 +67,6 @@ pub fn sag(hold: Hold, loaded: Hold, load: Grams) -> Int {
   claim if load == 0 or hold.branch != loaded.branch { result == 0 }
   claim if hold.branch == loaded.branch {
     result == deflection(hold.wood, hold.x.abs(), load, loaded.x.abs())
-  } by {
-    cases hold.x.abs() <= loaded.x.abs()
   }
 
   if hold.branch != loaded.branch { return 0 }

@@ -7,9 +7,6 @@ pub proof fn one_more_move(tree: Tree, start: Stance, route: [Move], move: Move)
     == effort_of(start, route) + moves.effort(end_of(start, route), move)
   claim is_route(tree, start, route + [move])
     == (is_route(tree, start, route) and is_open(tree, end_of(start, route), move))
-
-  prove (route + [move])[..route.size] == route
-  prove every at in 0..=route.size { (route + [move])[..at] == route[..at] }
 }
 
 pub proof fn easiest_begins_best(tree: Tree, start: Stance, route: [Move]) {
@@ -38,8 +35,6 @@ pub proof fn one_move_before(tree: Tree, start: Stance, move: Move, route: [Move
     one_move_before(tree, start, move, earlier)
     one_more_move(tree, start, [move] + earlier, last)
     one_more_move(tree, next, earlier, last)
-  } else {
-    one_more_move(tree, start, [], move)
   }
 }
 
@@ -51,7 +46,6 @@ pub proof fn no_move_leaves_a_dead_end(tree: Tree, start: Stance, move: Move) {
     if leads_down(tree, moves.after(start, move), route.moves) { has_way_down(tree, start) }
   } by {
     one_move_before(tree, start, move, route.moves)
-    prove leads_down(tree, start, Route { moves: [move] + route.moves }.moves)
   }
 }
 
@@ -94,11 +88,7 @@ pub proof fn best_moves_get_down(tree: Tree, start: Stance, way: [Move], followe
   if followed.last() is some(last) {
     earlier = followed[..followed.size - 1]
     before = end_of(start, earlier)
-    prove followed == earlier + [last]
-    prove every at in 0..=earlier.size { earlier[..at] == followed[..at] }
     best_moves_get_down(tree, start, way, earlier)
-    one_more_move(tree, start, earlier, last)
-    prove is_best(tree, before, last)
     prove every route: Route {
       if leads_down(tree, before, route.moves)
           and effort_of(before, route.moves) <= effort_of(start, way) - effort_of(start, earlier) {
@@ -107,7 +97,5 @@ pub proof fn best_moves_get_down(tree: Tree, start: Stance, way: [Move], followe
     } by {
       best_move_gains(tree, before, last, route)
     }
-  } else {
-    prove leads_down(tree, end, Route { moves: way }.moves)
   }
 }

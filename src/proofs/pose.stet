@@ -50,9 +50,6 @@ proof fn pulls_swap(a: Stance, b: Stance, lifted: Limb?, swap: Swap) {
     lifted,
     swap,
   )
-  prove every limb: Limb {
-    pull_of(a, lifted, limb) == pull_of(b, lifted_twin(lifted, swap), twin(limb, swap))
-  }
 }
 
 // Holds with different names can't tie, so the same hold gets the grams that are left over.
@@ -60,11 +57,9 @@ proof fn loads_swap(a: Pose, b: Pose, a_pull: [Int; 4], b_pull: [Int; 4], swap: 
   require has_four_names(a.stance)
   require are_swapped(a.stance, b.stance, swap), are_swapped(a_pull, b_pull, swap)
   require favors_hardest(a.stance, a.loads, a_pull), favors_hardest(b.stance, b.loads, b_pull)
-  claim are_swapped(a.loads, b.loads, swap) by {
-    cases swap.hands
-    cases swap.feet
-  }
+  claim are_swapped(a.loads, b.loads, swap)
 
+  // Both divide the weight by the same total.
   prove a_pull[0] + a_pull[1] + a_pull[2] + a_pull[3]
     == b_pull[0] + b_pull[1] + b_pull[2] + b_pull[3]
 }

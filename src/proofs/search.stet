@@ -33,7 +33,6 @@ proof fn links_make_a_route(tree: Tree, start: Stance, visits: [Visit], at: Int)
 
   if visits[at].came_by is some((earlier, move)) {
     links_make_a_route(tree, start, visits, earlier)
-    descent.one_more_move(tree, start, route_to(visits, earlier), move)
   }
 }
 
@@ -84,8 +83,6 @@ proof fn routes_keep_four_holds(tree: Tree, start: Stance, route: [Move]) {
 
   if route.last() is some(last) {
     earlier = route[..route.size - 1]
-    prove route == earlier + [last]
-    descent.one_more_move(tree, start, earlier, last)
     routes_keep_four_holds(tree, start, earlier)
   }
 }
@@ -97,10 +94,6 @@ spec fn swap_between(a: Stance, b: Stance) -> Swap {
 proof fn one_key_is_a_swap(tree: Tree, a: Stance, b: Stance) {
   require is_well_named(tree), is_on(tree, a), is_on(tree, b), key(a) == key(b)
   claim are_swapped(a, b, swap_between(a, b))
-
-  prove every at in 0..4 { tree.holds.has(a[at]) and tree.holds.has(b[at]) } by {
-    prove tree.holds.has(a[Int(Limb.all[at])]) and tree.holds.has(b[Int(Limb.all[at])])
-  }
 }
 
 proof fn four_holds_have_four_names(tree: Tree, stance: Stance) {
@@ -123,9 +116,6 @@ proof fn reaches_alike(a: Stance, b: Stance, lifted: Limb?, swap: Swap) {
   prove every limb: Limb {
     moves.reaches(one, limb, a[Int(limb)])
       == moves.reaches(other, twin(limb, swap), b[Int(twin(limb, swap))])
-  } by {
-    prove b[Int(twin(limb, swap))] == a[Int(limb)]
-    prove one.place(a[Int(limb)]) == other.place(a[Int(limb)])
   }
 }
 
@@ -140,12 +130,9 @@ proof fn moves_alike(tree: Tree, a: Stance, b: Stance, swap: Swap, move: Move) {
   claim key(moves.after(b, same)) == key(moves.after(a, move))
 
   (next_a, next_b) = (moves.after(a, move), moves.after(b, same))
-  prove are_swapped(next_a, next_b, swap)
-  four_holds_have_four_names(tree, a)
   four_holds_have_four_names(tree, next_a)
   reaches_alike(a, b, move.limb, swap)
   reaches_alike(next_a, next_b, none, swap)
-  prove is_open(tree, b, same)
   pose.hangs_alike(a, b, none, swap)
   pose.hangs_alike(a, b, move.limb, swap)
   pose.hangs_alike(next_a, next_b, none, swap)
@@ -177,14 +164,11 @@ proof fn settled_visits_cover(
 
   if route.last() is some(last) {
     earlier = route[..route.size - 1]
-    prove route == earlier + [last]
-    descent.one_more_move(tree, start, earlier, last)
     settled_visits_cover(tree, start, visits, least, earlier)
     prove is_tried(tree, least, end_of(start, earlier), effort_of(start, earlier), last)
   }
 
   prove is_reached_by(least, end, spent)
-  routes_keep_four_holds(tree, start, route)
   at = visits.find_where(
     visit => key(visit.stance) == key(end) and least.get(key(end)) == visit.spent
   ) else never
@@ -220,7 +204,6 @@ proof fn first_down_is_easiest(tree: Tree, start: Stance, visits: [Visit], least
   claim is_easiest(tree, start, route_to(visits, at)) and has_way_down(tree, start)
 
   links_make_a_route(tree, start, visits, at)
-  prove leads_down(tree, start, Route { moves: route_to(visits, at) }.moves)
   prove every other: Route {
     if is_route(tree, start, other.moves) and effort_of(start, other.moves) < visits[at].spent {
       not touches_ground(end_of(start, other.moves))
