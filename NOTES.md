@@ -17,7 +17,8 @@
 6. If I follow the hints, I get to the ground.
 
 ## Other rules
-- The sloth weighs 6,000 g. A claw carries more the higher it is, and the nearer the middle.
+- The sloth weighs 6,000 g. A claw carries more the higher it is, and the nearer the middle, both
+  measured on the unbent tree. Up to 3 g left over from rounding go to the hardest-working claw.
 - The body hangs midway between the outermost claws, and at least 25 cm below the highest.
 - A hold takes one claw. Limbs may cross, and the trunk and other branches never block them.
 - A move costs 1 for each 10 cm that the claw travels, and 1 for each kilogram on the

@@ -41,16 +41,39 @@ effort that does it.
 
 Proved:
 - The limbs that are holding on carry exactly the sloth's weight. Each has some of it, and a limb
-  that has let go has none.
+  that has let go has none. A claw that's no lower than another, and no further from the middle,
+  carries at least as much, give or take 3 g of rounding.
+- The loads, the sag of a branch, the place of the body and the cost of a move follow their
+  formulas, on both sides of the trunk. A branch only bends down, and not at all while no claw holds
+  it.
 - A move is made just when its hold is free and no limb would be past its reach: after letting go,
-  while reaching, or after gripping. The sloth never rests overstretched, even at the start. The
-  formulas for how far branches sag and where the body hangs are only tested.
-- A refused move changes nothing. Undo restores the pose and the effort from before the last move.
-- A branch only bends down, and not at all while no claw holds it.
+  while reaching, or after gripping. Even at the start, the sloth rests on four different holds of
+  its tree, and is never overstretched. It's down just when a claw has a hold at ground level.
+- A refused move, a hint and a preview change nothing. Undo restores the pose and the effort from
+  before the last move, and restart goes back to the start with no effort spent. None of them
+  changes the tree.
+- Every tree has a way down by allowed moves, and par is the least effort of any. Nobody gets down
+  for less.
+- Every tree would have no way down if it didn't bend, and the descent that sets its par crosses the
+  trunk and bends two branches by 25 cm or more.
+- A hint names a move just when there's still a way down, and that move begins an easiest one. So
+  hinted moves are never refused, never meet a dead end and can't go on for ever. From a dead end, a
+  hint gives the fewest moves to undo.
 
-Checked on every run: before a tree is shown, its descent is played through by the player's rules.
-It's proved that no tree can skip that check.
+Checked on every run: before a tree is shown, its descent is also played through by the player's
+rules. It's proved that no tree can skip that check, and that it accepts just the real ways down.
 
-Only tested: that a seed soon grows a tree that's fit to play, that par is the least effort, that
-hints lead down, what a move costs, the lists of grips, the picture, and the reading and printing of
-lines.
+Where the proofs stop:
+- They're about calls that return. That growing a tree and searching it come to an end, soon and
+  without a panic, is only tested.
+- They take the stiffness of each wood as given. Tests pin those three numbers.
+- The list of allowed grips is proved, but not the text that shows it. The picture, the wording, and
+  reading a line as a command and a hold are only tested.
+
+Also only tested:
+- A seed keeps its tree, its start and its par. test/seeds.stet pins 14 seeds.
+- On a grown tree only the roots are at ground level, and no branch sags to it.
+- The exit codes.
+
+test/dead_ends.stet also compares par and the printed hints with a plain search, on grown trees and
+from real dead ends. The longer proofs are in src/proofs/.

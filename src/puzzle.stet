@@ -1,5 +1,5 @@
-// A tree that's fit to play, with a way down that has been checked. Growth and the search only
-// propose: nothing that they get wrong can make a Puzzle with no way down.
+// A tree that's fit to play, with a way down that has been checked. Growth only proposes: nothing
+// that it gets wrong can make a Puzzle with no way down.
 import random
 import ./descent { effort_of, end_of, has_way_down, is_descent, is_easiest, leads_down }
 import ./growth
