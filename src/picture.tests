@@ -1,4 +1,4 @@
-import ./samples { hold, sapling, stance }
+import ./samples { branch_through, hold, sapling, stance }
 
 test "near the trunk a branch hardly bends, and an offered hold shows its name" {
   tree = sapling(140, :whippy)
@@ -30,4 +30,35 @@ test "at its tip a branch droops, no claw covers the face, and a lifted limb isn
 test "on the left, a claw at the tip keeps clear of the branch's letter" {
   tree = Tree { holds: sapling(140, :stiff).holds.map(hold => Hold { ..hold, x: -hold.x }) }
   expect draw(tree, Pose(stance(tree, "a7 a4 a6 a5")), []).contains(" a LH==LF==RF=RH==3")
+}
+
+fn picture_of(tree: Tree, held: Str, offered: Str) -> Text {
+  draw(tree, Pose(stance(tree, held)), offered.words().map(name => hold(tree, name)))
+}
+
+// The top branch of tree 196, which bends steeply enough to leave the face no room in two rows.
+fn steep_branch() -> Tree {
+  points = "-24,530 -64,530 -96,530 -120,530 -152,530 -176,530 -208,530"
+  Tree { holds: branch_through('a', :whippy, points) }
+}
+
+test "on a steep branch, no claw covers the face" {
+  expect picture_of(steep_branch(), "a7 a5 a3 a6", "a2 a4").contains("(-.-)")
+}
+
+test "on a steep branch, the face doesn't hide a hold that's offered" {
+  expect picture_of(steep_branch(), "a4 a7 a3 a6", "a2 a5").contains("a5")
+}
+
+test "a branch that sags onto another keeps its letter" {
+  // These are from tree 21718650.
+  tree = Tree {
+    holds: branch_through(
+      'a',
+      :whippy,
+      "40,542 64,542 96,542 120,543 152,543 184,543 208,544 232,544",
+    ) + branch_through('c', :stiff, "32,410 56,413 80,415 120,420 152,423 192,428 232,432 256,435"),
+  }
+
+  expect picture_of(tree, "a5 c8 a6 a8", "").contains("a")
 }
