@@ -1,3 +1,5 @@
+import random { Rng }
+import ./growth
 import ./samples { branch_through, hold, sapling, stance }
 
 test "near the trunk a branch hardly bends, and an offered hold shows its name" {
@@ -61,4 +63,54 @@ test "a branch that sags onto another keeps its letter" {
   }
 
   expect picture_of(tree, "a5 c8 a6 a8", "").contains("a")
+}
+
+fn letters_and_digits(text: Str) -> List<u8> {
+  text.bytes.filter(byte => byte.is_letter() or byte.is_digit()).sorted()
+}
+
+// Hangs the sloth from any four of `nearby`, and offers it some of the others. The picture has to
+// show the face, and every claw, hold and branch's letter, whole and just once.
+fn expect_nothing_hidden(tree: Tree, take nearby: List<Hold>, lifted: Limb?, edit rng: Rng) {
+  rng.shuffle(edit nearby)
+  pose = Pose([nearby[0], nearby[1], nearby[2], nearby[3]], lifted)
+  offered = nearby[4..rng.between(4, nearby.size)]
+
+  var wanted: List<Text> = ["(-.-)"]
+  for hold in tree.holds {
+    if hold.number == 1 { wanted.push("{Char(hold.branch)}") }
+    claw = Limb.all.first_where(limb => lifted != limb and pose.stance[Int(limb)] == hold)
+    wanted.push(match claw {
+      some(limb) => limb.code.upper_ascii()
+      none => if offered.has(hold) { hold.name() } else { "{hold.number}" }
+    })
+  }
+
+  shown = draw(tree, pose, offered)
+  for part in wanted { expect shown.contains(part) }
+  expect letters_and_digits(shown) == letters_and_digits(wanted.join(""))
+
+  // A letter that ran into another branch's number would read as a hold that's offered.
+  for hold in tree.holds { expect shown.contains(hold.name()) == offered.has(hold) }
+}
+
+test "nothing is hidden, wherever the sloth is on a grown branch" (seed: u64, lifted: Limb?) {
+  var rng = random.new(seed)
+  tree = growth.grow(edit rng)
+  for branch in tree.holds.chunks_by(hold => hold.branch) {
+    if branch[0].wood == :root { continue }
+    expect_nothing_hidden(tree, branch, lifted, edit rng)
+
+    // It's steepest with all the weight near the tip.
+    expect_nothing_hidden(tree, branch.last_items(5), lifted, edit rng)
+  }
+}
+
+test "nothing is hidden where one branch sags onto another" (seed: u64, lifted: Limb?) {
+  var rng = random.new(seed)
+  (side, gap, inward) = (each(-1, 1), rng.between(40, 120), 8 * rng.below(3))
+  upper = steep_branch().holds.map(hold => Hold { ..hold, x: side * (16 - hold.x) })
+  lower =
+    upper.map(hold => Hold { ..hold, branch: 'b', x: hold.x - side * inward, y: hold.y - gap })
+  expect_nothing_hidden(Tree { holds: upper + lower }, upper[2..] + lower[5..], lifted, edit rng)
 }
