@@ -1,4 +1,5 @@
 // Draws the tree as the sloth bends it, in plain ASCII.
+import ./layout { Label, Layout }
 import ./pose { Limb, Point, Pose }
 import ./tree { Hold, Tree, Wood, max_spread }
 
@@ -54,49 +55,50 @@ pub fn draw(tree: Tree, pose: Pose, offered: [Hold]) -> Text {
 
   for at, leaves in crown { canvas.center(trunk_column, top + 1 + at, leaves) }
 
-  // What matters more is drawn later, so that it isn't hidden.
-  body = face_cell(tree, pose)
-  holding = Limb.all.filter(limb => pose.lifted != limb)
-  for limb in holding {
-    canvas.draw_limb(cell_at(pose.place(pose.stance[Int(limb)])), body)
+  var layout = Layout(blank.size)
+  for branch in tree.holds.chunks_by(hold => hold.branch) {
+    for hold in branch { layout.add(hold_label(hold, pose, offered)) }
+    layout.add(letter_label(branch[branch.size - 1], pose))
   }
 
-  for hold in tree.holds {
-    label = if offered.has(hold) { hold.name() } else { "{hold.number}" }
-    canvas.mark(pose.place(hold), label)
+  // On a steep branch the body rounds to the same row as some holds, and it's the face that moves.
+  body = cell_at(pose.body)
+  layout.add(Label { column: body.column - face.size / 2, row: body.row, text: face })
+  placed = layout.labels[layout.labels.size - 1]
+  nose = Cell { column: placed.column + face.size / 2, row: placed.row }
+  for limb in Limb.all {
+    if pose.lifted != limb {
+      canvas.draw_limb(cell_at(pose.place(pose.stance[Int(limb)])), nose)
+    }
   }
 
-  canvas.center(body.column, body.row, face)
-  for limb in holding {
-    canvas.mark(pose.place(pose.stance[Int(limb)]), limb.code.upper_ascii())
-  }
-
+  // The labels go on last, so that no limb or bark hides one.
+  for label in layout.labels { canvas.write(label.column, label.row, label.text) }
   canvas.rows.reversed().map(row => row.trim_end().utf8_lossy()).join("\n")
 }
 
-// On a steep branch the body rounds to the same row as the holds, so the face may go a row lower.
-fn face_cell(tree: Tree, pose: Pose) -> Cell {
-  exact = cell_at(pose.body)
-  lower = Cell { ..exact, row: exact.row - 1 }
-  is_clearer = (hidden_by_face(lower, pose.stance, pose), hidden_by_face(lower, tree.holds, pose))
-    < (hidden_by_face(exact, pose.stance, pose), hidden_by_face(exact, tree.holds, pose))
-  if lower.row >= 0 and is_clearer { lower } else { exact }
+// It runs from the hold toward the trunk, which keeps it clear of the branch's letter.
+fn hold_label(hold: Hold, pose: Pose, offered: [Hold]) -> Label {
+  claw = Limb.all.first_where(limb => pose.lifted != limb and pose.stance[Int(limb)] == hold)
+  text = match claw {
+    some(limb) => limb.code.upper_ascii()
+    none => if offered.has(hold) { hold.name() } else { "{hold.number}" }
+  }
+
+  cell = cell_at(pose.place(hold))
+  Label {
+    column: if hold.x < 0 { cell.column } else { cell.column + 1 - text.size },
+    row: cell.row,
+    text,
+  }
 }
 
-fn hidden_by_face(center: Cell, holds: [Hold], pose: Pose) -> Int {
-  holds.count(hold => {
-    cell = cell_at(pose.place(hold))
-    cell.row == center.row and (cell.column - center.column).abs() <= face.size / 2 + 1
-  })
+fn letter_label(tip: Hold, pose: Pose) -> Label {
+  cell = cell_at(pose.place(tip))
+  Label { column: cell.column + 2 * tip.x.sign(), row: cell.row, text: "{Char(tip.branch)}" }
 }
 
-// A label runs from its hold toward the trunk, which keeps it clear of the branch's letter.
-fn Canvas.mark(edit self, point: Point, text: Str) {
-  cell = cell_at(point)
-  @write(if point.x < 0 { cell.column } else { cell.column + 1 - text.size }, cell.row, text)
-}
-
-// Joins the holds with straight lines, from the trunk outward, and puts the letter past the tip.
+// Joins the holds with straight lines, from the trunk outward, and leaves a gap at the tip.
 fn Canvas.draw_branch(edit self, holds: [Hold], pose: Pose) {
   outward = holds[0].x.sign()
   var from = cell_at(Point { x: 0, y: holds[0].y })
@@ -112,7 +114,6 @@ fn Canvas.draw_branch(edit self, holds: [Hold], pose: Pose) {
   }
 
   @write(from.column + outward, from.row, " ")
-  @write(from.column + 2 * outward, from.row, "{Char(holds[0].branch)}")
 }
 
 // Slants from the claw to the body's row, and then runs level.
