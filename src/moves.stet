@@ -17,7 +17,15 @@ pub type Refusal =
   | out_of_reach(Strain)
   | cannot_hold(Strain)
 
-spec fn is_overstretch(strain: Strain) -> Bool { strain.stretch > strain.limb.reach }
+// This is the stretch that `hold` needs, and it's too much for that limb.
+spec fn is_overstretch(strain: Strain, pose: Pose, hold: Hold) -> Bool {
+  strain.stretch == pose.stretch_to(hold) and strain.stretch > strain.limb.reach
+}
+
+// The same, for a limb that's holding on, and the hold that it has.
+spec fn is_strain_in(pose: Pose, strain: Strain) -> Bool {
+  pose.lifted != strain.limb and is_overstretch(strain, pose, pose.stance[Int(strain.limb)])
+}
 
 pub spec fn reaches(pose: Pose, limb: Limb, hold: Hold) -> Bool {
   length = if limb is :left_hand | :right_hand { 80 } else { 70 }
@@ -61,7 +69,7 @@ pub spec fn is_open(tree: Tree, stance: Stance, move: Move) -> Bool {
 // The first limb that's holding on and is stretched past its reach.
 pub fn strain(pose: Pose) -> Strain? {
   claim (result is none) == is_comfortable(pose)
-  claim if result is some(found) { pose.lifted != found.limb and is_overstretch(found) }
+  claim if result is some(found) { is_strain_in(pose, found) }
 
   limb = try Limb.all.first_where(limb => {
     pose.lifted != limb and not pose.can_reach(limb, pose.stance[Int(limb)])
@@ -84,8 +92,10 @@ pub fn after(stance: Stance, move: Move) -> Stance {
 pub fn refusal(stance: Stance, move: Move) -> Refusal? {
   claim (result is none) == is_allowed(stance, move)
   claim if result is some(:taken(limb)) { stance[Int(limb)] == move.hold }
-  claim if result is some(:cannot_let_go(found) | :out_of_reach(found) | :cannot_hold(found)) {
-    is_overstretch(found)
+  claim if result is some(:cannot_let_go(found)) { is_strain_in(Pose(stance, move.limb), found) }
+  claim if result is some(:cannot_hold(found)) { is_strain_in(Pose(after(stance, move)), found) }
+  claim if result is some(:out_of_reach(found)) {
+    found.limb == move.limb and is_overstretch(found, Pose(stance, move.limb), move.hold)
   }
 
   if stance.find(move.hold) is some(at) { return :taken(Limb.all[at]) }

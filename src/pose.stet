@@ -188,7 +188,15 @@ pub fn Pose.can_reach(self, limb: Limb, hold: Hold) -> Bool {
   @body.squared_distance(@place(hold)) <= limb.reach * limb.reach
 }
 
-pub fn Pose.stretch_to(self, hold: Hold) -> Int { @body.distance(@place(hold)) }
+pub fn Pose.stretch_to(self, hold: Hold) -> Int {
+  // It's the shortest limb, in whole centimeters, that would reach from the body to the bent hold.
+  spec across = hold.x - @body.x
+  spec up = bent_height(hold, @stance, @loads) - @body.y
+  claim result >= 0 and across * across + up * up <= result * result
+  claim result == 0 or (result - 1) * (result - 1) < across * across + up * up
+
+  @body.distance(@place(hold))
+}
 
 fn bent(hold: Hold, stance: Stance, loads: [Grams; 4]) -> Point {
   drop = sag(hold, stance[0], loads[0])
