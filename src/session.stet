@@ -8,8 +8,41 @@ import ./wording
 pub data Reply { text: Text, is_last: Bool = false }
 
 pub fn respond(edit climb: Climb, line: Str) -> Reply {
+  spec typed = commands.parse(line)
+  spec stance = (old climb).now.pose.stance
+
   // Only a grip, an undo or a restart changes anything, so hints and previews are free.
-  claim commands.parse(line) is some(:grip(_, _) | :undo | :restart) or identical(climb, old climb)
+  claim typed is some(:grip(_, _) | :undo | :restart) or identical(climb, old climb)
+  claim climb.puzzle == (old climb).puzzle
+
+  // The move that was typed is made if it's allowed, and otherwise nothing changes. Only the ground
+  // or a quit ends the game.
+  claim if typed is some(:grip(limb, name)) {
+    if climb.puzzle.tree.hold_named(name) is some(hold)
+        and moves.is_allowed(stance, Move { limb, hold }) {
+      climb.now.pose.stance == moves.after(stance, Move { limb, hold })
+        and climb.now.effort == (old climb).now.effort + moves.effort(stance, Move { limb, hold })
+        and climb.past == (old climb).past + [(old climb).now]
+        and result.is_last == climb.is_down()
+    } else {
+      identical(climb, old climb) and not result.is_last
+    }
+  } else {
+    result.is_last == (typed is some(:quit))
+  }
+
+  // Undo takes back one move, and restart takes back all of them.
+  claim if typed is some(:undo) {
+    if (old climb).past.is_empty() {
+      identical(climb, old climb)
+    } else {
+      (old climb).past == climb.past + [climb.now]
+    }
+  }
+
+  claim if typed is some(:restart) {
+    climb.now.pose.stance == climb.puzzle.start and climb.now.effort == 0 and climb.past.is_empty()
+  }
 
   command = commands.parse(line) else return Reply { text: "That isn't a command. Try help." }
   match command {
@@ -30,16 +63,6 @@ pub fn respond(edit climb: Climb, line: Str) -> Reply {
 }
 
 fn grip(edit climb: Climb, limb: Limb, name: Str) -> Reply {
-  // The move that was typed is made if it's allowed, and otherwise nothing changes.
-  spec stance = (old climb).now.pose.stance
-  claim if climb.puzzle.tree.hold_named(name) is some(hold)
-      and moves.is_allowed(stance, Move { limb, hold }) {
-    climb.now.pose.stance == moves.after(stance, Move { limb, hold })
-      and result.is_last == climb.is_down()
-  } else {
-    identical(climb, old climb) and not result.is_last
-  }
-
   hold = climb.puzzle.tree.hold_named(name) else return Reply {
     text: "There's no such hold. Give a branch's letter and a number, like a2.",
   }

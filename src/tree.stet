@@ -41,7 +41,15 @@ pub fn Tree.has_unique_names(self) -> Bool {
   @holds.all(a => @holds.all(b => a == b or a.branch != b.branch or a.number != b.number))
 }
 
-pub fn Tree.hold_named(self, name: Str) -> Hold? { @holds.first_where(hold => hold.name() == name) }
+pub fn Tree.hold_named(self, name: Str) -> Hold? {
+  claim if result is some(found) {
+    @holds.has(found) and found.name() == name
+  } else {
+    every hold in @holds { hold.name() != name }
+  }
+
+  @holds.first_where(hold => hold.name() == name)
+}
 
 // Makes `give` come out in its stated units: 2 * (200 cm)^3, by 1,000 g, by 10 mm.
 const give_scale = 2 * 200 * 200 * 200 * 1000 * 10
