@@ -1,6 +1,7 @@
 import random
+import ./pose { Pose }
 import ./puzzle { Puzzle }
-import ./samples { branch, climb_from, small_climb }
+import ./samples { branch, climb_from, small_climb, stance, tree_seven }
 import ./tree { Tree }
 
 // Returns the reply to the last of these lines, which commas separate.
@@ -97,4 +98,10 @@ test "wherever a player wanders, the picture shows the sloth's face and all four
     shown = play(edit climb, typed).text
     expect ["(-.-)", "LH", "RH", "LF", "RF"].all(part => shown.contains(part))
   }
+}
+
+test "help says that a claw's load depends on the middle, and not just on its height" {
+  pose = Pose(stance(tree_seven(), "a1 a4 a2 a3"))
+  expect pose.stance[1].y > pose.stance[2].y and pose.loads[1] < pose.loads[2]
+  expect reply_to("help").text.contains("near the middle")
 }
