@@ -23,7 +23,8 @@ pub const help: Text = """
   quit     stop (or q)
 
   A branch sinks more the further out you hang, and springs back as you leave it.
-  === is stiff, --- is springy and ~~~ is whippy. High claws carry the most.
+  === is stiff, --- is springy and ~~~ is whippy.
+  A claw carries more if it's high up, and if it's near the middle of your body.
   A move costs 1 for each 10 cm that the claw travels, and 1 for each kilogram
   on your hardest-working claw meanwhile. Par is the least that gets you down.
   """
