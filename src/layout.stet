@@ -27,14 +27,8 @@ pub fn Layout.add(edit self, wanted: Label) {
 
   var away = 0
   loop {
-    invariant @labels == old @labels
-
     for right in [0, -1, 1, -2, 2] {
-      invariant @labels == old @labels
-
       for up in [away, -1 - away] {
-        invariant @labels == old @labels
-
         label = Label { ..wanted, column: wanted.column + right, row: wanted.row + up }
         if @has_room_for(label) {
           @labels.push(label)

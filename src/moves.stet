@@ -118,6 +118,7 @@ pub fn candidates(tree: Tree, stance: Stance) -> List<Move> {
 
   var found = List<Move>()
   for done, limb in Limb.all {
+    // No move of an earlier limb was missed.
     invariant every move: Move {
       if Int(move.limb) < done and is_open(tree, stance, move) { found.has(move) }
     }

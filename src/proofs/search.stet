@@ -165,6 +165,8 @@ proof fn settled_visits_cover(
   if route.last() is some(last) {
     earlier = route[..route.size - 1]
     settled_visits_cover(tree, start, visits, least, earlier)
+
+    // The search reached the stance before the last move, so it tried that move too.
     prove is_tried(tree, least, end_of(start, earlier), effort_of(start, earlier), last)
   }
 
