@@ -49,9 +49,12 @@ Proved:
 - A move is made just when its hold is free and no limb would be past its reach: after letting go,
   while reaching, or after gripping. Even at the start, the sloth rests on four different holds of
   its tree, and is never overstretched. It's down just when a claw has a hold at ground level.
-- A refused move, a hint and a preview change nothing. Undo restores the pose and the effort from
-  before the last move, and restart goes back to the start with no effort spent. None of them
-  changes the tree.
+- A refusal's reason is true: the limb that has the hold, or one that would be overstretched, with
+  when and by how much.
+- Once a line has been read as a command, a grip moves the limb that it names to the hold that it
+  names. A refused move, a hint and a preview change nothing. Undo restores the pose and the effort
+  from before the last move, and restart goes back to the start with no effort spent. None of them
+  changes the tree, and only quit or a grip on the ground ends the game.
 - Every tree has a way down by allowed moves, and par is the least effort of any. Nobody gets down
   for less.
 - Every tree would have no way down if it didn't bend, and the descent that sets its par crosses the
@@ -59,16 +62,20 @@ Proved:
 - A hint names a move just when there's still a way down, and that move begins an easiest one. So
   hinted moves are never refused, never meet a dead end and can't go on for ever. From a dead end, a
   hint gives the fewest moves to undo.
+- No two labels in the picture's layout overlap. That each claw, hold and branch, and the face, gets
+  a label and is drawn is only tested.
 
 Checked on every run: before a tree is shown, its descent is also played through by the player's
-rules. It's proved that no tree can skip that check, and that it accepts just the real ways down.
+rules. It's proved that the check accepts just the real ways down, and that `Puzzle.solve` can't
+skip it. That's the only code that makes a puzzle, though no proof says so.
 
 Where the proofs stop:
 - They're about calls that return. That growing a tree and searching it come to an end, soon and
   without a panic, is only tested.
 - They take the stiffness of each wood as given. Tests pin those three numbers.
-- The list of allowed grips is proved, but not the text that shows it. The picture, the wording, and
-  reading a line as a command and a hold are only tested.
+- The allowed grips, the hints and the reasons are proved, but not the text that shows them. The
+  drawing, the wording, the spelling of a hold's name and reading a line as a command are only
+  tested.
 
 Also only tested:
 - A seed keeps its tree, its start and its par. test/seeds.stet pins 14 seeds.
