@@ -1,15 +1,15 @@
 # Notes
 
 ## Open questions about the spec
-- When is the sloth down? Taken to be when any claw grips one of the roots on the ground.
-- Does "the bending it causes" include the moment when a claw has let go and holds nothing? Taken
-  as yes, so a move is checked on three claws and again on four.
-- Is "a next grip" a prompt or a hint? Both are offered: each turn lists the grips that are allowed,
-  and `hint` names the best one.
-- May the sloth be stuck almost at once? It may: after `rh b1` and `rf b2` on tree 15, no limb can
-  move, and the game says to undo. Turning such trees down would change what their seeds grow.
-- Should claws that are placed alike carry just the same? They may differ by up to 3 g, so that
-  whole grams add up to the weight. Spreading those grams out could change a seed's tree or par.
+- How strict is a diary line's form? It has to be spelled as the game writes it, so that saving can't
+  alter it. A blank line, a capital, a leading zero or a CR LF ending is malformed. A hold is a
+  letter and a number, and the last line needn't end in a newline.
+- Is a hand-written line for an unaided climb with no moves damage? Taken as no. It resumes at the
+  top, and the next change replaces it.
+- What's the last line if the save on the ground fails? It still compares the descent with the diary
+  as last read, so it may say "New best" of one that wasn't kept. Standard error and code 1 say so.
+- What if this tree's lines are edited during play, and keep their form? A save checks only form. It
+  replaces the climb and takes the best at its word, and the tree's next start checks that best.
 
 ## Rules that must always hold
 1. The limbs that are holding on carry exactly my whole weight, and a limb that has let go carries
@@ -19,20 +19,40 @@
 4. Weight only bends a branch down, and a branch that I've left springs all the way back.
 5. Undo puts me back exactly where I was, with the effort that I'd spent then.
 6. If I follow the hints, I get to the ground.
+7. A resumed climb is exactly the one that I left: the same grips, effort and hint mark, and each
+   undo does what it would have done had I never stopped.
+8. Playing never loses or worsens a best, or alters another tree's lines, even if a game is killed
+   or two run at once.
+9. No diary, however it's edited, puts the sloth anywhere that allowed moves wouldn't, or for less
+   effort than they cost.
+10. A malformed diary is never written over, even if it became so during play.
 
 ## Other rules
+- The sloth is down when any claw grips one of the roots on the ground.
+- A move is checked on three claws, once one has let go, and again on four.
+- Each turn lists the grips that are allowed, and `hint` names the best one.
 - The sloth weighs 6,000 g. A claw carries more the higher it is, and the nearer the middle, both
-  measured on the unbent tree. Up to 3 g left over from rounding go to the hardest-working claw.
+  measured on the unbent tree. Up to 3 g left over from rounding go to the hardest-working claw, so
+  claws that are placed alike may differ by that much.
 - The body hangs midway between the outermost claws, and at least 25 cm below the highest.
 - A hold takes one claw. Limbs may cross, and the trunk and other branches never block them.
 - A move costs 1 for each 10 cm that the claw travels, and 1 for each kilogram on the
   hardest-working claw meanwhile, both rounded up. Hints, previews and refused moves are free.
 - A tree is only offered if it would have no way down without bending, and its easiest descent
   crosses the trunk and bends two branches by 25 cm or more.
-- A tree may have dead ends, since a branch can spring out of reach.
+- A tree may have dead ends, since a branch can spring out of reach. The sloth may even be stuck
+  after two moves, as with `rh b1` and `rf b2` on tree 15, and the game then says to undo.
 - Nothing in the picture hides a claw, a hold, a branch's letter or the face. Where there's no room,
   the face, or the lower branch's label, moves to a nearby row or up to two columns aside.
 - A seed is a whole number from 0 to 2^64 - 1, and always grows the same tree.
 - Commands ignore case. The game ends with code 0 on the ground, at `quit` or when its input ends,
   with 2 for a bad seed or input that can't be read, and with 141 if its reader goes away. If its
-  output can't be written, it plays on, and ends with 101. Nothing is saved.
+  output can't be written, it plays on, and ends with 101.
+- With a diary, the game ends with 1 in place of 0 if its last save failed, and with 2 if the diary
+  is damaged at the start. The first line with a fault of form is named, or else the first of this
+  tree's that the rules don't bear out.
+- Any `hint` makes the climb hinted. Restart clears that, and undo doesn't.
+- Only a change to the moves or the hint mark is saved. So a second hint, a refused move or `quit`
+  neither moves a line to the end nor retries a failed save.
+- A descent is compared with the best that's in the file on arrival, which another game may have
+  set. Unaided beats hinted, then less effort wins, and a tie keeps the old one.
