@@ -13,11 +13,16 @@ pub type Rest { pub readonly pose: Pose, pub readonly effort: Int }
   // How it hangs depends only on what it holds, so a branch keeps no bend from an earlier move.
   claim @pose == Pose(@pose.stance)
 
+pub type Aid = unaided | hinted
+
 pub type Climb {
   pub readonly puzzle: Puzzle,
   pub readonly now: Rest,
   pub readonly past: List<Rest>,
+  pub readonly route: List<Move>,  // Every move from the top that hasn't been undone.
+  pub readonly aid: Aid,
 }
+  claim @route.size == @past.size
   claim is_on(@puzzle.tree, @now.pose.stance)
   claim every rest in @past { is_on(@puzzle.tree, rest.pose.stance) }
   claim is_earned(@puzzle, @now) and every rest in @past { is_earned(@puzzle, rest) }
@@ -70,10 +75,11 @@ pub proof fn par_is_never_beaten(climb: Climb) {
 pub fn Climb.new(take puzzle: Puzzle) -> Climb {
   claim result.puzzle == old puzzle and result.now.pose.stance == result.puzzle.start
   claim result.now.effort == 0 and result.past.is_empty()
+  claim result.route.is_empty() and result.aid == :unaided
 
   now = Rest { pose: Pose(puzzle.start), effort: 0 }
   prove earns(puzzle, Route { moves: [] }, now)
-  Climb { puzzle, now, past: [] }
+  Climb { puzzle, now, past: [], route: [], aid: :unaided }
 }
 
 pub fn Climb.is_down(self) -> Bool {
@@ -93,6 +99,8 @@ pub fn Climb.make(edit self, move: Move) -> Int {
       and result == moves.effort(old @now.pose.stance, move)
       and @now.effort == old @now.effort + result
       and @past == old @past + [old @now]
+      and @route == old @route + [move]
+      and @aid == old @aid
   }
 
   stance = @now.pose.stance
@@ -101,6 +109,7 @@ pub fn Climb.make(edit self, move: Move) -> Int {
   effort = moves.effort(stance, move)
   proof descent.no_move_leaves_a_dead_end(@puzzle.tree, stance, move)
   @past.push(@now)
+  @route.push(move)
   @now = Rest { pose: Pose(moves.after(stance, move)), effort: @now.effort + effort }
   proof a_move_earns(@puzzle, old @now, move, @now)
   effort
@@ -110,15 +119,24 @@ pub fn Climb.make(edit self, move: Move) -> Int {
 pub fn Climb.undo(edit self) -> Bool {
   claim result == (old @past.size > 0)
   claim if result { old @past == @past + [@now] } else { identical(self, old self) }
+  claim @route == (old @route)[..@past.size] and @aid == old @aid
 
   @now = @past.pop() else return false
+  @route.truncate(@past.size)
   true
 }
 
 pub fn Climb.restart(edit self) {
   claim @now.pose.stance == @puzzle.start and @now.effort == 0 and @past.is_empty()
+  claim @route.is_empty() and @aid == :unaided
 
   self = Climb(@puzzle)
+}
+
+pub fn Climb.mark_hinted(edit self) {
+  claim @aid == :hinted and @now == old @now and @past == old @past and @route == old @route
+
+  @aid = :hinted
 }
 
 pub type Hint = grip(Move) | go_back(count: Int)

@@ -1,5 +1,5 @@
 // Answers each line that the player types.
-import ./climb { Climb }
+import ./climb { Aid, Climb }
 import ./commands
 import ./moves { Move }
 import ./pose { Limb }
@@ -11,9 +11,21 @@ pub fn respond(edit climb: Climb, line: Str) -> Reply {
   spec typed = commands.parse(line)
   spec stance = (old climb).now.pose.stance
 
-  // Only a grip, an undo or a restart changes anything, so hints and previews are free.
-  claim typed is some(:grip(_, _) | :undo | :restart) or identical(climb, old climb)
+  // Only a grip, an undo or a restart moves the sloth, so hints and previews are free.
+  claim typed is some(:grip(_, _) | :undo | :restart | :hint) or identical(climb, old climb)
   claim climb.puzzle == (old climb).puzzle
+  claim if typed is some(:hint) {
+    climb.now == (old climb).now
+      and climb.past == (old climb).past
+      and climb.route == (old climb).route
+  }
+
+  // Any hint marks the climb, and only a restart clears that.
+  claim climb.aid == match typed {
+    some(:hint) => Aid.hinted
+    some(:restart) => Aid.unaided
+    else => (old climb).aid
+  }
 
   // The move that was typed is made if it's allowed, and otherwise nothing changes. Only the ground
   // or a quit ends the game.
@@ -23,6 +35,7 @@ pub fn respond(edit climb: Climb, line: Str) -> Reply {
       climb.now.pose.stance == moves.after(stance, Move { limb, hold })
         and climb.now.effort == (old climb).now.effort + moves.effort(stance, Move { limb, hold })
         and climb.past == (old climb).past + [(old climb).now]
+        and climb.route == (old climb).route + [Move { limb, hold }]
         and result.is_last == climb.is_down()
     } else {
       identical(climb, old climb) and not result.is_last
@@ -48,7 +61,10 @@ pub fn respond(edit climb: Climb, line: Str) -> Reply {
   match command {
     :grip(limb, hold) => grip(edit climb, limb, hold)
     :preview(limb) => Reply { text: wording.preview(climb, limb) }
-    :hint => Reply { text: wording.advice(climb.hint()) }
+    :hint => {
+      climb.mark_hinted()
+      Reply { text: wording.advice(climb.hint()) }
+    }
     :undo => Reply {
       text: if climb.undo() { wording.scene(climb) } else { "There's no move to undo." },
     }

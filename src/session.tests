@@ -64,6 +64,22 @@ test "a hint names a move, and doesn't make it" {
   expect reply_to("hint, look") == reply_to("look")
 }
 
+test "a hint marks the climb, which a restart clears and an undo doesn't" {
+  var climb = small_climb()
+  _ = play(edit climb, "lh a5, lf, lh a2, look, help")
+  expect climb.aid == :unaided
+  _ = play(edit climb, "hint, lf a6, undo, undo")
+  expect climb.aid == :hinted
+  _ = play(edit climb, "restart")
+  expect climb.aid == :unaided
+}
+
+test "the route has the moves that were made and not undone" {
+  var climb = small_climb()
+  _ = play(edit climb, "lh a5, lh a2, rh a6, undo, lf a6")
+  expect climb.route.map(move => move.name()) == ["lh a5", "lf a6"]
+}
+
 test "a preview shows a limb's choices, and changes nothing" {
   shown = reply_to("lh").text
   expect not shown.contains("LH") and shown.ends_with("It can grip a5, for 16 effort.")
