@@ -21,7 +21,7 @@ table plain_command(word: Str) -> Command? {
   else          => none
 }
 
-fn limb_coded(word: Str) -> Limb? { Limb.all.first_where(limb => limb.code == word) }
+pub fn limb_coded(word: Str) -> Limb? { Limb.all.first_where(limb => limb.code == word) }
 
 pub fn parse(line: Str) -> Command? {
   lower = line.lower_ascii()
