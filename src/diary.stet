@@ -1,14 +1,15 @@
 // A diary of climbs, and its text. Each line is like "7 climb unaided 14 455 rh c2".
-import ./climb { Aid }
+import ./climb { Aid, Climb }
 import ./commands { limb_coded }
-import ./record { Grip, Kind, Record }
+import ./puzzle { Puzzle }
+import ./record { Flaw, Grip, Kind, Record }
 
 pub data Heading { seed: u64, kind: Kind }
 
 // The records are in the order of their lines.
 pub type Diary { pub readonly records: Map<Heading, Record> }
 
-pub type Fault = malformed | repeated
+pub type Fault = malformed | repeated | flawed(Flaw)
 
 // `line` counts from 1.
 pub data Damage { line: Int, fault: Fault }
@@ -18,8 +19,58 @@ pub Damage is Shown {
     match @fault {
       :malformed => "line {@line}: it isn't in the form \"7 climb unaided 14 455 rh c2\""
       :repeated => "line {@line}: an earlier line has the same seed and kind"
+      :flawed(flaw) => "line {@line}: {flaw.message}"
     }
   }
+}
+
+// The tree of the last unfinished climb.
+pub fn Diary.latest_seed(self) -> u64? {
+  @records.keys().last_where(heading => heading.kind == :climb)?.seed
+}
+
+// Checks both of this tree's lines against the rules, and returns its unfinished climb if it has
+// one. Fails with Damage.
+pub fn Diary.resume(self, seed: u64, puzzle: Puzzle) -> Climb? {
+  var resumed: Climb? = none
+  for at, heading in @records.keys() {
+    if heading.seed != seed { continue }
+    climb = @records[heading].replay(puzzle, heading.kind) catch flaw {
+      fail Damage { line: at + 1, fault: :flawed(flaw) }
+    }
+
+    if heading.kind == :climb { resumed = climb }
+  }
+
+  resumed
+}
+
+fn beats(descent: Record, best: Record) -> Bool {
+  if descent.aid == best.aid { descent.effort < best.effort } else { descent.aid == :unaided }
+}
+
+pub type Verdict = new_best(Record) | old_best(Record)
+
+// Which is the tree's best, once this descent has been made.
+pub fn Diary.judge(self, seed: u64, descent: Record) -> Verdict {
+  best = @records.get(Heading { seed, kind: :best }) else return :new_best(descent)
+  if beats(descent, best) { :new_best(descent) } else { :old_best(best) }
+}
+
+// Brings this tree's lines up to date with a climb's record.
+pub fn Diary.enter(edit self, seed: u64, record: Record, is_down: Bool) {
+  is_blank = record.aid == :unaided and record.grips.is_empty()
+  @set(Heading { seed, kind: :climb }, if is_down or is_blank { none } else { record })
+  if is_down and @judge(seed, record) is :new_best(_) {
+    @set(Heading { seed, kind: :best }, record)
+  }
+}
+
+// A line that's added or changed goes last.
+fn Diary.set(edit self, heading: Heading, record: Record?) {
+  if @records.get(heading) == record { return }
+  @records.retain((other, _) => other != heading)
+  if record is some(added) { @records[heading] = added }
 }
 
 // Checks only the form, since growing each line's tree would take too long. Fails with Damage.
