@@ -24,6 +24,8 @@ pub Damage is Shown {
   }
 }
 
+pub fn Diary.new() -> Diary { Diary { records: Map() } }
+
 // The tree of the last unfinished climb.
 pub fn Diary.latest_seed(self) -> u64? {
   @records.keys().last_where(heading => heading.kind == :climb)?.seed

@@ -47,7 +47,7 @@ test "a tree has at most one line of each kind" {
 }
 
 test "what's written reads back" (lines: List<(Heading, Aid, Size, Size, List<(Limb, u8)>)>) {
-  var diary = Diary { records: Map() }
+  var diary = Diary()
   for (heading, aid, effort, par, picks) in lines {
     grips = picks.map(((limb, pick)) => Grip { limb, hold: "{Char('a' + pick % 26)}{pick / 26}" })
     diary.records[heading] = Record { aid, effort, par, grips }
@@ -110,7 +110,7 @@ fn enter_in_model(edit lines: List<Text>, entry: Entry) {
 fn rank(line: Str) -> (Bool, Text) { (line.contains("hinted"), line.words().list()[3]) }
 
 test "a diary agrees with a plain list of lines" (entries: List<Entry>) {
-  var diary = Diary.parse(""), lines = List<Text>()
+  var diary = Diary(), lines = List<Text>()
   for entry in entries {
     grips = List.filled(entry.moves, Grip { limb: :left_hand, hold: "a5" })
     record = Record { aid: entry.aid, effort: entry.effort, par: 9, grips }

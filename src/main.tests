@@ -1,5 +1,6 @@
 // These tests run the real main on a simulated machine.
-import server/scenarios { CommandResult, run_command, start_command }
+import server/scenarios { CommandResult, read_file, run_command, start_command, write_file }
+import ./samples { climb_from, tree_seven }
 
 fn with_game(scene: fn()) { scenarios.run(main, autostart: false, scene) }
 
@@ -37,5 +38,94 @@ test "a reader that goes away ends the game with 141" with scenarios {
     process = start_command("1")
     process.close_output()
     expect process.wait_for_exit(1m) == 141
+  })
+}
+
+// Two ways down tree 5, each without its last move.
+const direct = "rh c2 rf c1 rh b1 lf b2 lh d1 rh d2 rf d3 lf d4 lh d5 rf d6 rh f4 rf f5 lf f3"
+  + " lh h5 rf h6 lf h4"
+
+const roundabout = "lh a5 lh c3 rh a1 rf c1 lh b1 lf b2 rh d1 lh d2 rf d3 lf d4 rh d5 rf d6 lh f4"
+  + " rf f5 lf f3 rh h5 rf h6 lf h4"
+
+const on_seven = "7 climb unaided 14 455 rh c2\n"
+const on_ten = "10 climb unaided 31 431 lh c4 lf c6\n"
+
+fn screen(climb: Climb) -> Text { "{wording.scene(climb)}\n{wording.prompt(climb)}\n" }
+
+test "a climb is saved, resumed, undone and restarted" with scenarios {
+  set_time_limit(120s)
+  with_game(() => {
+    typed = "rh c2\nhint\nquit\n"
+    first = run_command("7 --diary diary.txt", input: typed)
+    expect first == run_command("7", input: typed)
+    expect read_file("diary.txt") == "7 climb hinted 14 455 rh c2\n"
+
+    var climb = climb_from(tree_seven(), "a1 a4 a2 a3")
+    top = screen(climb)
+    _ = session.respond(edit climb, "rh c2")
+    expected = "{wording.welcome(7)}\nYou wake where you left off.\n{screen(climb)}{top}"
+    expect run_command("--diary diary.txt", input: "undo\n") == CommandResult { stdout: expected }
+    expect read_file("diary.txt") == "7 climb hinted 0 455\n"
+
+    expect run_command("--diary diary.txt", input: "restart\n").exit_code == 0
+    expect read_file("diary.txt") == ""
+  })
+}
+
+test "an unaided descent beats a hinted one that took less effort" with scenarios {
+  set_time_limit(120s)
+  with_game(() => {
+    best = "5 best hinted 285 285 {direct} rh r2\n"
+    write_file("diary.txt", "{on_ten}5 climb unaided 291 285 {roundabout}\n{best}")
+    result = run_command("5 --diary diary.txt", input: "lh r2\n")
+    expect result.exit_code == 0
+    expect result.stdout.ends_with("That's 31 over par.\nNew best: 316, unaided.\n")
+    expect read_file("diary.txt") == "{on_ten}5 best unaided 316 285 {roundabout} lh r2\n"
+
+    next = run_command("--diary diary.txt").stdout
+    expect next.starts_with("THE SLOTH GOES DOWN (tree 10)\n")
+    expect next.contains("\nEffort 31 after 2 moves. Par is 431.\n")
+  })
+}
+
+test "a hint before the last move keeps a descent from beating an unaided one" with scenarios {
+  set_time_limit(120s)
+  with_game(() => {
+    kept = "5 best unaided 316 285 {roundabout} lh r2\n{on_seven}"
+    write_file("diary.txt", "{kept}5 climb unaided 260 285 {direct}\n")
+    result = run_command("--diary diary.txt", input: "hint\nrh r2\n")
+    expect result.exit_code == 0
+    expect result.stdout.ends_with("could have done less.\nYour best is still 316, unaided.\n")
+    expect read_file("diary.txt") == kept
+  })
+}
+
+test "a damaged or unreadable diary ends the game before it prints anything" with scenarios {
+  set_time_limit(120s)
+  with_game(() => {
+    for (line, reason) in [
+      ("7 climb unaided 13 455 rh c2\n", "its effort isn't what its moves cost"),
+      ("10 climb hinted 0 431\n", "an earlier line has the same seed and kind"),
+      ("Dear diary\n", `it isn't in the form "7 climb unaided 14 455 rh c2"`),
+    ] {
+      write_file("saves/diary.txt", on_ten + line)
+      expect run_command("7 --diary saves/diary.txt", input: "hint\n")
+        == CommandResult { exit_code: 2, stderr: "sloth: can't use the diary: line 2: {reason}\n" }
+      expect read_file("saves/diary.txt") == on_ten + line
+    }
+
+    result = run_command("7 --diary saves")
+    expect result.exit_code == 2 and result.stdout == "" and result.stderr.contains("folder")
+  })
+}
+
+test "a game whose last save failed plays on, and ends with 1" with scenarios {
+  set_time_limit(120s)
+  with_game(() => {
+    result = run_command("7 --diary missing/diary.txt", input: "hint\nquit\n")
+    expect result.exit_code == 1 and result.stdout == run_command("7", input: "hint\nquit\n").stdout
+    expect result.stderr.starts_with("sloth: couldn't save the diary: ")
+    expect result.stderr.lines().size == 1
   })
 }

@@ -1,5 +1,6 @@
 // What the game says to the player. No text here ends with a newline.
 import ./climb { Climb, Hint }
+import ./diary { Verdict }
 import ./moves { Move, Refusal, Strain }
 import ./picture
 import ./pose { Limb, Pose, weight }
@@ -121,4 +122,11 @@ pub fn arrival(climb: Climb) -> Text {
   over = climb.now.effort - climb.puzzle.par()
   verdict = if over == 0 { "No sloth could have done less." } else { "That's {over} over par." }
   "The ground! You do what you came for. {verdict}"
+}
+
+pub fn standing(verdict: Verdict) -> Text {
+  match verdict {
+    :new_best(best) => "New best: {best.effort}, {best.aid.name}."
+    :old_best(best) => "Your best is still {best.effort}, {best.aid.name}."
+  }
 }
