@@ -8,6 +8,7 @@ pub type Command =
   | undo
   | restart
   | look
+  | diary
   | help
   | quit
 
@@ -16,6 +17,7 @@ table plain_command(word: Str) -> Command? {
   "undo" or "u" => :undo
   "restart"     => :restart
   "look"        => :look
+  "diary"       => :diary
   "help" or "?" => :help
   "quit" or "q" => :quit
   else          => none

@@ -51,7 +51,7 @@ fn play(edit game: Game) {
   loop {
     Console.print(wording.prompt(game.climb))
     line = input.read_line() else return
-    reply = session.respond(edit game.climb, line.utf8_lossy())
+    reply = session.respond(edit game.climb, line.utf8_lossy(), game.file?.diary)
     verdict = if edit game.file is some(file) { file.keep(game.climb) } else { none }
     Console.print(reply.text)
     if verdict is some(given) { Console.print(wording.standing(given)) }

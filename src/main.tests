@@ -129,3 +129,22 @@ test "a game whose last save failed plays on, and ends with 1" with scenarios {
     expect result.stderr.lines().size == 1
   })
 }
+
+// What the command `diary` printed.
+fn listed(result: CommandResult) -> List<Str> {
+  result.stdout.lines().filter(line => line.starts_with("Tree ") or line.contains(" diary"))
+}
+
+test "diary lists what was last read or saved, and not what couldn't be saved" with scenarios {
+  set_time_limit(120s)
+  with_game(() => {
+    empty = "Your diary is empty."
+    expect listed(run_command("7 --diary diary.txt", input: "diary\nrh c2\nhint\nquit\n"))
+      == [empty]
+    expect listed(run_command("--diary diary.txt", input: "diary\nundo\ndiary\nrestart\ndiary\n"))
+      == ["Tree 7: 14 so far, par 455, hinted.", "Tree 7: 0 so far, par 455, hinted.", empty]
+    expect listed(run_command("7 --diary missing/diary.txt", input: "hint\ndiary\n")) == [empty]
+    expect listed(run_command("7", input: "diary\nquit\n"))
+      == ["You have no diary. Start with --diary FILE to keep one."]
+  })
+}

@@ -1,13 +1,14 @@
 // Answers each line that the player types.
 import ./climb { Aid, Climb }
 import ./commands
+import ./diary { Diary }
 import ./moves { Move }
 import ./pose { Limb }
 import ./wording
 
 pub data Reply { text: Text, is_last: Bool = false }
 
-pub fn respond(edit climb: Climb, line: Str) -> Reply {
+pub fn respond(edit climb: Climb, line: Str, diary: read Diary? = none) -> Reply {
   spec typed = commands.parse(line)
   spec stance = (old climb).now.pose.stance
 
@@ -73,6 +74,7 @@ pub fn respond(edit climb: Climb, line: Str) -> Reply {
       Reply { text: wording.scene(climb) }
     }
     :look => Reply { text: wording.scene(climb) }
+    :diary => Reply { text: wording.listing(diary) }
     :help => Reply { text: wording.help }
     :quit => Reply { text: "It can wait another day.", is_last: true }
   }

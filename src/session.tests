@@ -121,3 +121,18 @@ test "help says that a claw's load depends on the middle, and not just on its he
   expect pose.stance[1].y > pose.stance[2].y and pose.loads[1] < pose.loads[2]
   expect reply_to("help").text.contains("near the middle")
 }
+
+test "diary lists the trees by rising seed, with a best before a climb" {
+  var climb = small_climb()
+  diary = Diary.parse("10 climb unaided 31 431\n5 climb unaided 291 285\n5 best hinted 285 285\n")
+  expect respond(edit climb, "diary", diary).text.lines() == [
+    "Tree 5: best 285, par 285, hinted.",
+    "Tree 5: 291 so far, par 285, unaided.",
+    "Tree 10: 31 so far, par 431, unaided.",
+  ]
+
+  expect respond(edit climb, "Diary", Diary()) == Reply { text: "Your diary is empty." }
+  expect reply_to("diary").text == "You have no diary. Start with --diary FILE to keep one."
+}
+
+expect reply_to("help").text.contains(each("\ndiary ", "--diary FILE"))

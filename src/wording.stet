@@ -1,6 +1,6 @@
 // What the game says to the player. No text here ends with a newline.
 import ./climb { Climb, Hint }
-import ./diary { Verdict }
+import ./diary { Diary, Verdict }
 import ./moves { Move, Refusal, Strain }
 import ./picture
 import ./pose { Limb, Pose, weight }
@@ -21,6 +21,7 @@ pub const help: Text = """
   undo     take back a move, and its effort (or u)
   restart  go back to the top
   look     draw the tree again (or an empty line)
+  diary    list your best descents and unfinished climbs
   quit     stop (or q)
 
   A branch sinks more the further out you hang, and springs back as you leave it.
@@ -28,6 +29,9 @@ pub const help: Text = """
   A claw carries more if it's high up, and if it's near the middle of your body.
   A move costs 1 for each 10 cm that the claw travels, and 1 for each kilogram
   on your hardest-working claw meanwhile. Par is the least that gets you down.
+
+  Start with --diary FILE to come back to a climb, and keep each tree's best.
+  A hint marks a climb until you restart. An unaided descent beats a hinted one.
   """
 
 // The tree, each limb's state and choices, and the effort so far.
@@ -129,4 +133,23 @@ pub fn standing(verdict: Verdict) -> Text {
     :new_best(best) => "New best: {best.effort}, {best.aid.name}."
     :old_best(best) => "Your best is still {best.effort}, {best.aid.name}."
   }
+}
+
+// By rising seed, with a best before a climb.
+pub fn listing(diary: read Diary?) -> Text {
+  kept = diary else return "You have no diary. Start with --diary FILE to keep one."
+  if kept.records.is_empty() { return "Your diary is empty." }
+
+  headings = kept.records.keys().sorted_by(heading => (heading.seed, heading.kind == :climb))
+  lines = headings.map(heading => {
+    record = kept.records[heading]
+    effort = match heading.kind {
+      :best => "best {record.effort}"
+      :climb => "{record.effort} so far"
+    }
+
+    "Tree {heading.seed}: {effort}, par {record.par}, {record.aid.name}."
+  })
+
+  lines.join("\n")
 }
