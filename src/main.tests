@@ -1,5 +1,7 @@
 // These tests run the real main on a simulated machine.
-import server/scenarios { CommandResult, read_file, run_command, start_command, write_file }
+import server/scenarios {
+  CommandResult, HostProcess, read_file, run_command, start_command, write_file,
+}
 import ./samples { climb_from, tree_seven }
 
 fn with_game(scene: fn()) { scenarios.run(main, autostart: false, scene) }
@@ -146,5 +148,107 @@ test "diary lists what was last read or saved, and not what couldn't be saved" w
     expect listed(run_command("7 --diary missing/diary.txt", input: "hint\ndiary\n")) == [empty]
     expect listed(run_command("7", input: "diary\nquit\n"))
       == ["You have no diary. Start with --diary FILE to keep one."]
+  })
+}
+
+// Trees 58 and 59 grow quickly, which suits tests that start many games. From here, `rh s3` gets
+// down tree 58 at par.
+const nearly = "rh a5 rf a6 lf a7 rh d5 lf d6 rf d4 lh f5 lf f3 rf f4 rh f2 lh h3 rf h2 lf f1 rf h1"
+  + " lh g1 rh g2 lf i1 rf i2 lh i3 lf i4 rh i5 rf i6 lh i7 lf i8"
+
+const nearly_down = "58 climb unaided 379 394 {nearly}\n"
+const down_at_par = "58 best unaided 394 394 {nearly} rh s3\n"
+
+fn open_game(arguments: Str) -> HostProcess {
+  game = start_command(arguments)
+  expect scenarios.becomes_true(1m, () => game.stdout().contains("Next grip?"))
+  game
+}
+
+// Types a line, and returns the reply as soon as it's printed.
+fn ask(game: HostProcess, line: Str) -> Text {
+  seen = game.stdout().size
+  game.type_text("{line}\n")
+  expect scenarios.becomes_true(1m, () => game.stdout().size > seen)
+  game.stdout()[seen..]
+}
+
+test "a change is saved before its reply is printed, even on a slow disk" with scenarios {
+  with_game(() => {
+    game = open_game("58 --diary diary.txt")
+    scenarios.set_disk_fault(:slow(5s))
+    _ = ask(game, "rh a5")
+    scenarios.power_loss()
+    expect read_file("diary.txt") == "58 climb unaided 16 394 rh a5\n"
+  })
+}
+
+test "a diary that's damaged during play is left alone, and the next change tries again"
+    with scenarios {
+  with_game(() => {
+    game = open_game("58 --diary diary.txt")
+    damaged = on_ten + each("oops\n", on_ten)
+    write_file("diary.txt", damaged)
+    _ = ask(game, "rh a5")
+    expect read_file("diary.txt") == damaged and game.stderr().contains("line 2")
+
+    write_file("diary.txt", on_ten)
+    for line in ["look", "rh a5", "rh", "diary"] { _ = ask(game, line) }
+    expect read_file("diary.txt") == on_ten
+    _ = ask(game, "hint")
+    expect read_file("diary.txt") == "{on_ten}58 climb hinted 16 394 rh a5\n"
+    game.close_input()
+    expect game.wait_for_exit(1m) == 0
+  })
+}
+
+test "if the save on the ground fails, the climb is still there to finish" with scenarios {
+  with_game(() => {
+    write_file("diary.txt", nearly_down)
+    scenarios.set_disk_fault(:full)
+    result = run_command("--diary diary.txt", input: "rh s3\n")
+    expect result.exit_code == 1 and result.stdout.ends_with("New best: 394, unaided.\n")
+    expect read_file("diary.txt") == nearly_down
+  })
+}
+
+test "on the same tree, the last save sets the climb, and a best is never worsened" with scenarios {
+  with_game(() => {
+    write_file("diary.txt", nearly_down)
+    (first, second) = (open_game("--diary diary.txt"), open_game("--diary diary.txt"))
+    expect ask(first, "rh s3").ends_with("New best: 394, unaided.\n")
+    expect ask(second, "diary").starts_with("Tree 58: 379 so far, par 394, unaided.\nNext")
+    _ = ask(second, "hint")
+    expect read_file("diary.txt") == "{down_at_par}58 climb hinted 379 394 {nearly}\n"
+    expect ask(second, "rh s3").ends_with("Your best is still 394, unaided.\n")
+    expect read_file("diary.txt") == down_at_par
+  })
+}
+
+test "two games that save at once lose nothing" with scenarios {
+  set_time_limit(120s)
+  with_game(() => {
+    write_file("diary.txt", on_ten + nearly_down)
+    scenarios.check_concurrent(
+      "58 --diary diary.txt",
+      "59 --diary diary.txt",
+      first_input: "rh s3\n",
+      second_input: "lh a5\n",
+    )
+  })
+}
+
+test "a kill, a power cut or a failing disk leaves the diary as it was, or saved" with scenarios {
+  set_time_limit(120s)
+  with_game(() => {
+    write_file("diary.txt", down_at_par + on_ten)
+
+    // A second game that finds the move already made changes nothing, so it saves nothing. It isn't
+    // meant to make a save durable that the first game reported as failed.
+    scenarios.check_all_or_nothing(
+      "58 --diary diary.txt",
+      input: "rh a5\n",
+      second_run_lasts: false,
+    )
   })
 }
