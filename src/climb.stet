@@ -22,10 +22,12 @@ pub type Climb {
   pub readonly route: List<Move>,  // Every move from the top that hasn't been undone.
   pub readonly aid: Aid,
 }
-  claim @route.size == @past.size
   claim is_on(@puzzle.tree, @now.pose.stance)
   claim every rest in @past { is_on(@puzzle.tree, rest.pose.stance) }
-  claim is_earned(@puzzle, @now) and every rest in @past { is_earned(@puzzle, rest) }
+  // Every move of the route is allowed, and there's a rest before each.
+  claim @route.size == @past.size and is_route(@puzzle.tree, @puzzle.start, @route)
+  claim earns(@puzzle, @route, @now)
+  claim every at, rest in @past { earns(@puzzle, @route[..at], rest) }
   // The history begins at the start, and a dead end is only ever followed by more of them.
   claim (@past.first() else @now).pose.stance == @puzzle.start
   claim every rest in @past { is_hopeful(@puzzle, rest) or not is_hopeful(@puzzle, @now) }
@@ -40,30 +42,15 @@ spec fn is_hopeful(puzzle: Puzzle, rest: Rest) -> Bool {
   has_way_down(puzzle.tree, rest.pose.stance)
 }
 
-// Allowed moves from the start lead to this rest, and its effort is the sum of theirs.
-spec fn is_earned(puzzle: Puzzle, rest: Rest) -> Bool {
-  opaque
-
-  any route: Route { earns(puzzle, route, rest) }
+// These moves from the start lead to this rest, and its effort is the sum of theirs.
+spec fn earns(puzzle: Puzzle, route: [Move], rest: Rest) -> Bool {
+  end_of(puzzle.start, route) == rest.pose.stance and effort_of(puzzle.start, route) == rest.effort
 }
 
-spec fn earns(puzzle: Puzzle, route: Route, rest: Rest) -> Bool {
-  is_route(puzzle.tree, puzzle.start, route.moves)
-    and end_of(puzzle.start, route.moves) == rest.pose.stance
-    and effort_of(puzzle.start, route.moves) == rest.effort
-}
-
-proof fn a_move_earns(puzzle: Puzzle, from: Rest, move: Move, to: Rest) {
-  require is_earned(puzzle, from), moves.is_open(puzzle.tree, from.pose.stance, move)
-  require to.pose.stance == moves.after(from.pose.stance, move)
-  require to.effort == from.effort + moves.effort(from.pose.stance, move)
-  claim is_earned(puzzle, to)
-
-  prove every route: Route {
-    if earns(puzzle, route, from) { is_earned(puzzle, to) }
-  } by {
-    descent.one_more_move(puzzle.tree, puzzle.start, route.moves, move)
-  }
+// A climb has no state but what its moves and its hint mark give it, even in what undo returns to.
+pub proof fn same_moves_same_climb(one: Climb, other: Climb) {
+  require one.puzzle == other.puzzle, one.route == other.route, one.aid == other.aid
+  claim one == other
 }
 
 // Nobody gets down for less than par.
@@ -78,7 +65,6 @@ pub fn Climb.new(take puzzle: Puzzle) -> Climb {
   claim result.route.is_empty() and result.aid == :unaided
 
   now = Rest { pose: Pose(puzzle.start), effort: 0 }
-  prove earns(puzzle, Route { moves: [] }, now)
   Climb { puzzle, now, past: [], route: [], aid: :unaided }
 }
 
@@ -108,10 +94,10 @@ pub fn Climb.make(edit self, move: Move) -> Int {
 
   effort = moves.effort(stance, move)
   proof descent.no_move_leaves_a_dead_end(@puzzle.tree, stance, move)
+  proof descent.one_more_move(@puzzle.tree, @puzzle.start, @route, move)
   @past.push(@now)
   @route.push(move)
   @now = Rest { pose: Pose(moves.after(stance, move)), effort: @now.effort + effort }
-  proof a_move_earns(@puzzle, old @now, move, @now)
   effort
 }
 
