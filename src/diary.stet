@@ -2,7 +2,7 @@
 import ./climb { Aid, Climb }
 import ./commands { limb_coded }
 import ./puzzle { Puzzle }
-import ./record { Flaw, Grip, Kind, Record }
+import ./record { Flaw, Grip, Kind, Record, bears_out }
 
 pub data Heading { seed: u64, kind: Kind }
 
@@ -31,11 +31,34 @@ pub fn Diary.latest_seed(self) -> u64? {
   @records.keys().last_where(heading => heading.kind == :climb)?.seed
 }
 
+spec fn is_borne_out(record: Record, puzzle: Puzzle, kind: Kind) -> Bool {
+  any climb: Climb { bears_out(climb, record, puzzle, kind) }
+}
+
 // Checks both of this tree's lines against the rules, and returns its unfinished climb if it has
 // one. Fails with Damage.
 pub fn Diary.resume(self, seed: u64, puzzle: Puzzle) -> Climb? {
+  spec saved = @records.get(Heading { seed, kind: :climb })
+  claim if succeeds { (result is none) == (saved is none) }
+  claim if succeeds and result is some(climb) and saved is some(record) {
+    bears_out(climb, record, puzzle, :climb)
+  }
+
+  claim succeeds == every heading, record in @records {
+    heading.seed != seed or is_borne_out(record, puzzle, heading.kind)
+  }
+
   var resumed: Climb? = none
   for at, heading in @records.keys() {
+    invariant (resumed is none) == not @records.keys()[..at].has(Heading { seed, kind: :climb })
+    invariant if resumed is some(found) and saved is some(record) {
+      bears_out(found, record, puzzle, :climb)
+    }
+
+    invariant every earlier in @records.keys()[..at] {
+      earlier.seed != seed or is_borne_out(@records[earlier], puzzle, earlier.kind)
+    }
+
     if heading.seed != seed { continue }
     climb = @records[heading].replay(puzzle, heading.kind) catch flaw {
       fail Damage { line: at + 1, fault: :flawed(flaw) }
@@ -47,6 +70,9 @@ pub fn Diary.resume(self, seed: u64, puzzle: Puzzle) -> Climb? {
   resumed
 }
 
+// A lower rank is better: unaided comes before hinted, and then less effort before more.
+spec fn rank(record: Record) -> (Bool, Int) { (record.aid == :hinted, record.effort) }
+
 fn beats(descent: Record, best: Record) -> Bool {
   if descent.aid == best.aid { descent.effort < best.effort } else { descent.aid == :unaided }
 }
@@ -55,12 +81,44 @@ pub type Verdict = new_best(Record) | old_best(Record)
 
 // Which is the tree's best, once this descent has been made.
 pub fn Diary.judge(self, seed: u64, descent: Record) -> Verdict {
+  claim if @records.get(Heading { seed, kind: :best }) is some(kept)
+      and rank(kept) <= rank(descent) {
+    result == :old_best(kept)
+  } else {
+    result == :new_best(descent)
+  }
+
   best = @records.get(Heading { seed, kind: :best }) else return :new_best(descent)
   if beats(descent, best) { :new_best(descent) } else { :old_best(best) }
 }
 
+spec fn Diary.other_trees(self, seed: u64) -> [MapEntry<Heading, Record>] {
+  @records.entry_list().filter(entry => entry.key.seed != seed)
+}
+
 // Brings this tree's lines up to date with a climb's record.
 pub fn Diary.enter(edit self, seed: u64, record: Record, is_down: Bool) {
+  spec climb = Heading { seed, kind: :climb }
+  spec best = Heading { seed, kind: :best }
+  claim if not is_down and (record.aid == :hinted or record.grips.size > 0) {
+    @records.get(climb) == record
+  } else {
+    not @records.has(climb)
+  }
+
+  claim if is_down and (old self).judge(seed, record) is :new_best(_) {
+    @records.get(best) == record
+  } else {
+    @records.get(best) == (old @records).get(best)
+  }
+
+  // A best is never lost or worsened, and other trees' lines stay as they are, in the same order.
+  claim if (old @records).get(best) is some(before) {
+    @records.get(best) is some(after) and rank(after) <= rank(before)
+  }
+
+  claim @other_trees(seed) == (old self).other_trees(seed)
+
   is_blank = record.aid == :unaided and record.grips.is_empty()
   @set(Heading { seed, kind: :climb }, if is_down or is_blank { none } else { record })
   if is_down and @judge(seed, record) is :new_best(_) {
@@ -70,9 +128,26 @@ pub fn Diary.enter(edit self, seed: u64, record: Record, is_down: Bool) {
 
 // A line that's added or changed goes last.
 fn Diary.set(edit self, heading: Heading, record: Record?) {
+  claim @other_trees(heading.seed) == (old self).other_trees(heading.seed)
+
   if @records.get(heading) == record { return }
+  proof removal_spares_other_trees(@records.entry_list(), heading)
   @records.retain((other, _) => other != heading)
+  prove not @records.has(heading)
+  prove @other_trees(heading.seed) == (old self).other_trees(heading.seed)
   if record is some(added) { @records[heading] = added }
+}
+
+proof fn removal_spares_other_trees(entries: [MapEntry<Heading, Record>], gone: Heading) {
+  decreases entries.size
+  claim entries.filter(entry => entry.key != gone).filter(entry => entry.key.seed != gone.seed)
+    == entries.filter(entry => entry.key.seed != gone.seed)
+
+  if entries.last() is some(last) {
+    earlier = entries[..entries.size - 1]
+    prove entries == earlier + [last]
+    removal_spares_other_trees(earlier, gone)
+  }
 }
 
 // Checks only the form, since growing each line's tree would take too long. Fails with Damage.

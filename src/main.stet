@@ -21,6 +21,9 @@ Options is cli.Cli { seed as "SEED", diary as "--diary FILE" }
 // A random seed is short, so that it's easy to type again.
 const random_seeds = 1_000_000
 
+// A file is only ever written by an update, which takes its turn and replaces the file whole.
+claim never uses files except [files.read, io.update]
+
 type Game { climb: Climb, file: DiaryFile? }
 
 fn main() -> u8 {
