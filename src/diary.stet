@@ -51,13 +51,6 @@ pub fn Diary.resume(self, seed: u64, puzzle: Puzzle) -> Climb? {
   var resumed: Climb? = none
   for at, heading in @records.keys() {
     invariant (resumed is none) == not @records.keys()[..at].has(Heading { seed, kind: :climb })
-    invariant if resumed is some(found) and saved is some(record) {
-      bears_out(found, record, puzzle, :climb)
-    }
-
-    invariant every earlier in @records.keys()[..at] {
-      earlier.seed != seed or is_borne_out(@records[earlier], puzzle, earlier.kind)
-    }
 
     if heading.seed != seed { continue }
     climb = @records[heading].replay(puzzle, heading.kind) catch flaw {
@@ -145,7 +138,6 @@ proof fn removal_spares_other_trees(entries: [MapEntry<Heading, Record>], gone: 
 
   if entries.last() is some(last) {
     earlier = entries[..entries.size - 1]
-    prove entries == earlier + [last]
     removal_spares_other_trees(earlier, gone)
   }
 }

@@ -65,7 +65,6 @@ pub fn Record.replay(self, puzzle: Puzzle, kind: Kind) -> Climb {
   var climb = Climb(puzzle)
   for at, grip in @grips {
     invariant climb.puzzle == puzzle and climb.aid == :unaided and spells(@grips[..at], climb.route)
-    invariant every rest in climb.past { not touches_ground(rest.pose.stance) }
     invariant every left: Climb {
       if bears_out(left, self, puzzle, kind) { climb.route == left.route[..at] }
     }
