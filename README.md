@@ -6,6 +6,7 @@ you leave them.
 
     stet build
     tmp/main 7    # plays tree 7. Leave out the seed for a random tree
+    tmp/main --diary diary.txt    # keeps a diary, and resumes its last unfinished climb
 
 It's best in a window of 80 columns and 45 rows. Here's the top of tree 7, after `rh c2`:
 
@@ -35,7 +36,24 @@ effort that does it.
 | `rh` | see the tree as it would be if that limb let go, and what each grip would cost |
 | `hint` | get the best next grip, or how many moves to undo from a dead end |
 | `undo`, `restart` | take back one move, or all of them, with the effort |
+| `diary` | list your best descents and unfinished climbs |
 | `look`, `help`, `quit` | draw the tree again, list the commands, or stop |
+
+## The diary
+
+With `--diary FILE`, each change is saved before its reply is printed, and a tree with an unfinished
+climb opens where you left it. Without it nothing is saved. Each tree has at most one `climb` line
+and one `best` line:
+
+    7 climb unaided 14 455 rh c2
+
+That's the seed, the kind, `unaided` or `hinted`, the effort, par and the moves. A hint marks a climb
+until you restart. An unaided descent beats a hinted one, and then less effort wins. Games that run
+at once may share a diary.
+
+If a save fails, the game says so, plays on and tries again at the next change. It ends with 1 if
+the last save failed. It won't start, and ends with 2, if the diary can't be read, has a malformed or
+repeated line, or has a line for this tree that the rules don't bear out.
 
 ## What's proved, and what isn't
 
@@ -52,9 +70,10 @@ Proved:
 - A refusal's reason is true: the limb that has the hold, or one that would be overstretched, with
   when and by how much.
 - Once a line has been read as a command, a grip moves the limb that it names to the hold that it
-  names. A refused move, a hint and a preview change nothing. Undo restores the pose and the effort
-  from before the last move, and restart goes back to the start with no effort spent. None of them
-  changes the tree, and only quit or a grip on the ground ends the game.
+  names. A refused move, a preview and `diary` change nothing, and a hint only marks the climb as
+  hinted. Undo restores the pose and the effort from before the last move, and restart goes back to
+  the start with no effort spent. Only restart clears the hint mark. None of them changes the tree,
+  and only quit or a grip on the ground ends the game.
 - Every tree has a way down by allowed moves, and par is the least effort of any. Nobody gets down
   for less.
 - Every tree would have no way down if it didn't bend, and the descent that sets its par crosses the
@@ -64,6 +83,13 @@ Proved:
   hint gives the fewest moves to undo.
 - No two labels in the picture's layout overlap. That each claw, hold and branch, and the face, gets
   a label and is drawn is only tested.
+- Replaying the record of a climb gives back exactly that climb: its grips, its effort, its hint
+  mark and all that undo returns to.
+- Once a diary's lines have been read, a tree's are accepted just when the rules bear them out. So a
+  resumed sloth is where its line's moves lead, each of them is allowed, and its effort is their sum.
+- Entering a climb in a diary never loses or worsens a best, and leaves other trees' records as they
+  were, in the same order. A descent becomes the best just when there's none or it's better, and a
+  climb is kept just when it's unfinished and has a move or a hint.
 
 Checked on every run: before a tree is shown, its descent is also played through by the player's
 rules. It's proved that the check accepts just the real ways down, and that `Puzzle.solve` can't
@@ -76,10 +102,14 @@ Where the proofs stop:
 - The allowed grips, the hints and the reasons are proved, but not the text that shows them. The
   drawing, the wording, the spelling of a hold's name and reading a line as a command are only
   tested.
+- They cover a diary in memory, and that files are only written through `io.update`. Reading and
+  writing its lines, and saving the right diary at the right time, are only tested. Those tests
+  include a kill, a power cut or a second game at each step of a save, and damage during play.
 
 Also only tested:
 - A seed keeps its tree, its start and its par. test/seeds.stet pins 14 seeds.
 - On a grown tree only the roots are at ground level, and no branch sags to it.
+- A diary's changed line goes last, and with no seed its last climb is resumed.
 - The exit codes.
 
 test/dead_ends.stet also compares par and the printed hints with a plain search, on grown trees and
