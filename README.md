@@ -104,7 +104,7 @@ Where the proofs stop:
   tested.
 - They cover a diary in memory, and that files are only written through `io.update`. Reading and
   writing its lines, and saving the right diary at the right time, are only tested. Those tests
-  include a kill, a power cut or a second game at each step of a save, and damage during play.
+  include kills, power cuts and a second game in the middle of a save, and damage during play.
 
 Also only tested:
 - A seed keeps its tree, its start and its par. test/seeds.stet pins 14 seeds.
