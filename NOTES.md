@@ -1,21 +1,15 @@
 # Notes
 
 ## Open questions about the spec
-- How strict is a diary line's form? It has to be spelled as the game writes it, so that saving can't
-  alter it. A blank line, a capital, a leading zero or a CR LF ending is malformed. A hold is a
-  letter and a number, and the last line needn't end in a newline.
-- Is a hand-written line for an unaided climb with no moves damage? Taken as no. It resumes at the
-  top, and the next change replaces it.
-- What's the last line if the save on the ground fails? It still compares the descent with the diary
-  as last read, so it may say "New best" of one that wasn't kept. Standard error and code 1 say so.
-- What if this tree's lines are edited during play, and keep their form? A save checks only form. It
-  replaces the climb and takes the best at its word, and the tree's next start checks that best.
+- What if there's no way down from holds 1 to 4 of the branch that `--from` names? That's so of about
+  three branches in ten, such as c on tree 7. There would be no par, and no hint that gets down, so
+  by rules 3 and 6 the game won't start. It says why, and ends with 2.
 
 ## Rules that must always hold
 1. The limbs that are holding on carry exactly my whole weight, and a limb that has let go carries
    none of it.
 2. No move stretches a limb past its reach, and a move that's refused changes nothing.
-3. Every tree that I'm given has a way down, which the program has checked.
+3. Every tree that I'm given has a way down from where I start, which the program has checked.
 4. Weight only bends a branch down, and a branch that I've left springs all the way back.
 5. Undo puts me back exactly where I was, with the effort that I'd spent then.
 6. If I follow the hints, I get to the ground.
@@ -26,6 +20,9 @@
 9. No diary, however it's edited, puts the sloth anywhere that allowed moves wouldn't, or for less
    effort than they cost.
 10. A malformed diary is never written over, even if it became so during play.
+11. Practice never changes my diary.
+12. Without `--from`, every seed gives the same tree, start and par as before, and my old diaries
+    still open.
 
 ## Other rules
 - The sloth is down when any claw grips one of the roots on the ground.
@@ -38,16 +35,16 @@
 - A hold takes one claw. Limbs may cross, and the trunk and other branches never block them.
 - A move costs 1 for each 10 cm that the claw travels, and 1 for each kilogram on the
   hardest-working claw meanwhile, both rounded up. Hints, previews and refused moves are free.
-- A tree is only offered if it would have no way down without bending, and its easiest descent
-  crosses the trunk and bends two branches by 25 cm or more.
+- A tree is only offered if, from the top, it would have no way down without bending, and its
+  easiest descent crosses the trunk and bends two branches by 25 cm or more.
 - A tree may have dead ends, since a branch can spring out of reach. The sloth may even be stuck
   after two moves, as with `rh b1` and `rf b2` on tree 15, and the game then says to undo.
 - Nothing in the picture hides a claw, a hold, a branch's letter or the face. Where there's no room,
   the face, or the lower branch's label, moves to a nearby row or up to two columns aside.
 - A seed is a whole number from 0 to 2^64 - 1, and always grows the same tree.
 - Commands ignore case. The game ends with code 0 on the ground, at `quit` or when its input ends,
-  with 2 for a bad seed or input that can't be read, and with 141 if its reader goes away. If its
-  output can't be written, it plays on, and ends with 101.
+  with 2 for a bad seed or branch or input that can't be read, and with 141 if its reader goes away.
+  If its output can't be written, it plays on, and ends with 101.
 - With a diary, the game ends with 1 in place of 0 if its last save failed, and with 2 if the diary
   is damaged at the start. The first line with a fault of form is named, or else the first of this
   tree's that the rules don't bear out.
@@ -56,3 +53,16 @@
   neither moves a line to the end nor retries a failed save.
 - A descent is compared with the best that's in the file on arrival, which another game may have
   set. Unaided beats hinted, then less effort wins, and a tie keeps the old one.
+- A diary's line has to be spelled as the game writes it, so that saving can't alter it. A blank
+  line, a capital, a leading zero or a CR LF ending is malformed. A hold is a letter and a number,
+  and the last line needn't end in a newline.
+- A hand-written line for an unaided climb with no moves isn't damage. It resumes at the top, and
+  the next change replaces it.
+- If the save on the ground fails, the last line still compares the descent with the diary as last
+  read, so it may say "New best" of one that wasn't kept. Standard error and code 1 say so.
+- A save checks only form. If this tree's lines are edited during play, it replaces the climb and
+  takes the best at its word, and the tree's next start checks that best.
+- Practice checks this tree's lines against the descent from the top, before it looks for the
+  branch. Its `diary` lists the file as it was at the start.
+- `--from` never changes which tree is chosen. If a random tree can't be started from that branch,
+  the game ends with 2, and names the tree.
