@@ -1,9 +1,9 @@
 # Notes
 
 ## Open questions about the spec
-- What if there's no way down from holds 1 to 4 of the branch that `--from` names? That's so of about
-  three branches in ten, such as c on tree 7. There would be no par, and no hint that gets down, so
-  by rules 3 and 6 the game won't start. It says why, and ends with 2.
+- What if there's no way down from holds 1 to 4 of the branch that `--from` names? That's so of
+  about three branches in ten, such as c on tree 7. There would be no par, and no hint that gets
+  down, so by rules 3 and 6 the game won't start. It says why, and ends with 2.
 
 ## Rules that must always hold
 1. The limbs that are holding on carry exactly my whole weight, and a limb that has let go carries

@@ -13,6 +13,14 @@ test "the top branch has room for all four claws" (seed: u64) {
   expect grown(seed).holds[..4].map(hold => hold.name()) == ["a1", "a2", "a3", "a4"]
 }
 
+test "every branch has holds 1 to 4, which run outward from the trunk" (seed: u64) {
+  for holds in grown(seed).holds.chunks_by(hold => hold.branch) {
+    if holds[0].wood == :root { continue }
+    expect holds[..4].map(hold => hold.number) == [1, 2, 3, 4]
+    expect holds.map(hold => hold.x * holds[0].x).is_sorted()
+  }
+}
+
 test "only roots touch the ground, even with the whole sloth on one claw" (seed: u64) {
   holds = grown(seed).holds
   for hold in holds {

@@ -47,6 +47,32 @@ pub fn Puzzle.solve(tree: Tree, start: Stance) -> Puzzle? {
   Puzzle { tree, start, descent }
 }
 
+// Why the sloth can't start on a branch.
+pub table Obstacle | message: LogLine {
+  no_branch        | "the tree has no such branch"
+  root             | "it's a root, and already on the ground"
+  no_perch         | "the sloth can't hang on its holds 1 to 4"
+  dead_end         | "there's no way down from its holds 1 to 4"
+}
+
+// Starts the sloth on one branch of a tree, by the trunk. Fails with an Obstacle.
+pub fn Puzzle.from_branch(tree: Tree, letter: u8) -> Puzzle {
+  first = tree.holds.first_where(hold => hold.branch == letter) else fail Obstacle.no_branch
+  if first.y == 0 { fail Obstacle.root }
+  start = perch_on(tree, letter) else fail Obstacle.no_perch
+  if not can_hang(tree, start) { fail Obstacle.no_perch }
+  Puzzle.solve(tree, start) else fail Obstacle.dead_end
+}
+
+// Holds 1 to 4, with the feet between the hands. Their numbers run outward from the trunk.
+fn perch_on(tree: Tree, letter: u8) -> Stance? {
+  one = try tree.hold_at(letter, 1)
+  two = try tree.hold_at(letter, 2)
+  three = try tree.hold_at(letter, 3)
+  four = try tree.hold_at(letter, 4)
+  if one.x < four.x { [one, four, two, three] } else { [four, one, three, two] }
+}
+
 spec fn changes_sides(start: Stance, route: [Move]) -> Bool {
   any move in route { move.hold.x < 0 < start[0].x or start[0].x < 0 < move.hold.x }
 }
@@ -81,10 +107,7 @@ pub fn Puzzle.from_seed(seed: u64) -> Puzzle {
   var rng = random.new(seed)
   loop {
     tree = growth.grow(edit rng)
-
-    // The sloth wakes on the top branch, by the trunk, with its feet between its hands.
-    perch = tree.holds[..4].sorted_by(hold => hold.x)
-    puzzle = Puzzle.solve(tree, [perch[0], perch[3], perch[1], perch[2]]) else continue
+    puzzle = Puzzle.from_branch(tree, 'a') catch _ { continue }
     if puzzle.crosses_trunk() and puzzle.has_deep_sags() and puzzle.needs_sag() { return puzzle }
   }
 }

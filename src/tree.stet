@@ -51,6 +51,10 @@ pub fn Tree.hold_named(self, name: Str) -> Hold? {
   @holds.first_where(hold => hold.name() == name)
 }
 
+pub fn Tree.hold_at(self, branch: u8, number: u8) -> Hold? {
+  @holds.first_where(hold => hold.branch == branch and hold.number == number)
+}
+
 // Makes `give` come out in its stated units: 2 * (200 cm)^3, by 1,000 g, by 10 mm.
 const give_scale = 2 * 200 * 200 * 200 * 1000 * 10
 
