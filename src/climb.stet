@@ -19,7 +19,7 @@ pub type Climb {
   pub readonly puzzle: Puzzle,
   pub readonly now: Rest,
   pub readonly past: List<Rest>,
-  pub readonly route: List<Move>,  // Every move from the top that hasn't been undone.
+  pub readonly route: List<Move>,  // Every move from the start that hasn't been undone.
   pub readonly aid: Aid,
 }
   claim is_on(@puzzle.tree, @now.pose.stance)

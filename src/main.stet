@@ -1,4 +1,4 @@
-// sloth [SEED] [--diary FILE]
+// sloth [SEED] [--diary FILE] [--from BRANCH]
 //
 // Plays one tree, reading a line and printing the answer until the game or the input ends.
 import cli
@@ -6,7 +6,7 @@ import io
 import ./climb { Climb }
 import ./diary { Diary }
 import ./diary_file { DiaryFile }
-import ./puzzle { Puzzle }
+import ./puzzle { Obstacle, Puzzle }
 import ./session
 import ./wording
 
@@ -14,9 +14,14 @@ import ./wording
 data Options {
   seed: u64?,        // the tree to grow, or else the diary's last unfinished one, or a random one
   diary: cli.File?,  // keep unfinished climbs and best descents in this file
+  from: Letter?,     // practice from this branch, such as d, and leave the diary as it is
 }
 
-Options is cli.Cli { seed as "SEED", diary as "--diary FILE" }
+Options is cli.Cli {
+  seed as "SEED", diary as "--diary FILE", from as "--from BRANCH"
+}
+
+type Letter = Text where it.size == 1 and it[0].is_letter(), "has to be one letter, such as d"
 
 // A random seed is short, so that it's easy to type again.
 const random_seeds = 1_000_000
@@ -24,28 +29,76 @@ const random_seeds = 1_000_000
 // A file is only ever written by an update, which takes its turn and replaces the file whole.
 claim never uses files except [files.read, io.update]
 
-type Game { climb: Climb, file: DiaryFile? }
+type Game { climb: Climb, book: Book }
+
+// What a game has of a diary. Practice can list one, but has no file to save to.
+type Book = absent | read_only(Diary) | kept(DiaryFile)
+
+fn Book.diary(self) -> read Diary? {
+  match self {
+    :absent => none
+    :read_only(diary) => diary
+    :kept(file) => file.diary
+  }
+}
+
+data NoStart { seed: u64, branch: Char, obstacle: Obstacle }
+
+NoStart is Shown {
+  fn text(self) -> LogLine {
+    "can't practice from branch {@branch} of tree {@seed}: {@obstacle.message}"
+  }
+}
 
 fn main() -> u8 {
   options = cli.read<Options>("sloth") catch e { return cli.report(e) }
-  var game = start(options) catch e { return io.report(2, "sloth: can't use the diary: {e}") }
+  var game = start(options) catch e {
+    return match e {
+      NoStart(reason) => io.report(2, "sloth: {reason}")
+      else => io.report(2, "sloth: can't use the diary: {e}")
+    }
+  }
+
   play(edit game) catch e { return io.report(2, "sloth: {e}") }
-  if game.file is some(file) and file.last_save_failed { 1 } else { 0 }
+  if game.book is :kept(file) and file.last_save_failed { 1 } else { 0 }
 }
 
-// Fails if the diary is unreadable or damaged, and then prints nothing.
+// Fails if the diary is unreadable or damaged, or the branch won't do, and then prints nothing.
 fn start(options: Options) -> Game {
   path = options.diary?.path()
   diary = if path is some(named) { diary_file.load(named) } else { Diary() }
   seed = options.seed else diary.latest_seed() else u64(Random.below(random_seeds))
   puzzle = Puzzle.from_seed(seed)
+
+  // This checks the tree's lines, so practice needs it too.
   resumed = diary.resume(seed, puzzle)
 
-  Console.print(wording.welcome(seed))
-  if resumed is not none { Console.print("You wake where you left off.") }
+  if options.from is some(typed) {
+    letter = typed[0].lower_ascii()
+    climb = Climb(Puzzle.from_branch(puzzle.tree, letter) catch obstacle {
+      fail NoStart { seed, branch: Char(letter), obstacle }
+    })
+
+    greet(seed, "You practice from branch {Char(letter)}.", climb)
+    return Game { climb, book: if path is none { :absent } else { :read_only(diary) } }
+  }
+
+  remark: Str? = if resumed is none { none } else { "You wake where you left off." }
   climb = resumed else Climb(puzzle)
+  greet(seed, remark, climb)
+  book: Book = if path is some(named) {
+    :kept(DiaryFile(named, diary, seed, climb))
+  } else {
+    :absent
+  }
+
+  Game { climb, book }
+}
+
+fn greet(seed: u64, remark: Str?, climb: Climb) {
+  Console.print(wording.welcome(seed))
+  if remark is some(line) { Console.print(line) }
   Console.print(wording.scene(climb))
-  Game { file: path.map(named => DiaryFile(named, diary, seed, climb)), climb }
 }
 
 // Fails if the input can't be read.
@@ -54,8 +107,8 @@ fn play(edit game: Game) {
   loop {
     Console.print(wording.prompt(game.climb))
     line = input.read_line() else return
-    reply = session.respond(edit game.climb, line.utf8_lossy(), game.file?.diary)
-    verdict = if edit game.file is some(file) { file.keep(game.climb) } else { none }
+    reply = session.respond(edit game.climb, line.utf8_lossy(), game.book.diary())
+    verdict = if edit game.book is :kept(file) { file.keep(game.climb) } else { none }
     Console.print(reply.text)
     if verdict is some(given) { Console.print(wording.standing(given)) }
     if reply.is_last { return }
