@@ -136,3 +136,9 @@ test "diary lists the trees by rising seed, with a best before a climb" {
 }
 
 expect reply_to("help").text.contains(each("\ndiary ", "--diary FILE"))
+
+test "help explains practice, and what restart does in it" {
+  help = reply_to("help").text
+  expect help.contains("--from d to practice") and help.lines().all(line => line.size <= 80)
+  expect help.lines().has("restart  go back to the top, or in practice to your starting branch")
+}

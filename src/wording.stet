@@ -19,7 +19,7 @@ pub const help: Text = """
   lh       see the tree as it would be if that limb let go, and each grip's cost
   hint     ask for the best next grip (or h)
   undo     take back a move, and its effort (or u)
-  restart  go back to the top
+  restart  go back to the top, or in practice to your starting branch
   look     draw the tree again (or an empty line)
   diary    list your best descents and unfinished climbs
   quit     stop (or q)
@@ -32,6 +32,9 @@ pub const help: Text = """
 
   Start with --diary FILE to come back to a climb, and keep each tree's best.
   A hint marks a climb until you restart. An unaided descent beats a hinted one.
+
+  Start with --from d to practice from branch d, or from another by its letter.
+  Par is then counted from there. Practice never changes your diary.
   """
 
 // The tree, each limb's state and choices, and the effort so far.

@@ -3,6 +3,7 @@
 set -eu
 
 "$PROGRAM" --help | grep -q usage
+"$PROGRAM" --help | grep -q -e '--from BRANCH  *practice'
 
 printf '\377\376\r\nundo' | "$PROGRAM" 18446744073709551615 > out
 grep -qF "That isn't a command." out
