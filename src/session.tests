@@ -99,11 +99,9 @@ test "a limb that can't let go says which other would be overstretched" {
   expect play(edit climb, "rh b4").text == "No: letting go {reason}"
 }
 
-test "wherever a player wanders, the picture shows the sloth's face and all four claws" {
-  set_time_limit(120s)
-  seed = u64(each(0..3))
-  var climb = Climb(Puzzle.from_seed(seed)), rng = random.new(seed)
-  for _ in 0..500 {
+fn check_pictures_while_wandering(puzzle: Puzzle, seed: u64, turns: Int) {
+  var climb = Climb(puzzle), rng = random.new(seed)
+  for _ in 0..turns {
     choice = rng.choice(moves.allowed(climb.puzzle.tree, climb.now.pose.stance))
     typed = if not climb.is_down() and choice is some(move) {
       "{move.limb.code}, {move.name()}"
@@ -114,6 +112,18 @@ test "wherever a player wanders, the picture shows the sloth's face and all four
     shown = play(edit climb, typed).text
     expect ["(-.-)", "LH", "RH", "LF", "RF"].all(part => shown.contains(part))
   }
+}
+
+test "wherever a player wanders, the picture shows the sloth's face and all four claws" {
+  set_time_limit(120s)
+  seed = u64(each(0..3))
+  check_pictures_while_wandering(Puzzle.from_seed(seed), seed, 500)
+}
+
+test "the picture shows them wherever a player wanders in practice, too" {
+  set_time_limit(120s)
+  puzzle = Puzzle.from_branch(tree_seven(), each('b', 'd', 'e', 'f', 'i'))
+  check_pictures_while_wandering(puzzle, 7, 200)
 }
 
 test "help says that a claw's load depends on the middle, and not just on its height" {

@@ -43,3 +43,25 @@ for seed in $(seq 0 "${LAST_SEED:-19}"); do
   "$PROGRAM" "$seed" < typed | follow_hints > typed 3> transcript
   check_transcript "$seed"
 done
+
+# Practice from each lower branch of four trees that grow quickly. It gets down at par, unless the
+# branch is a dead end, which is refused.
+practice() {
+  for branch in $2; do
+    "$PROGRAM" "$1" --from "$branch" < typed | follow_hints > typed 3> transcript
+    check_transcript "$1, branch $branch"
+  done
+
+  for branch in $3; do
+    status=0
+    "$PROGRAM" "$1" --from "$branch" < /dev/null > transcript 2> errors || status=$?
+    test "$status" = 2
+    test ! -s transcript
+    grep -q 'no way down' errors
+  done
+}
+
+practice 24 'c e f h' 'b d g i'
+practice 28 'b c h i j' 'd e f g'
+practice 58 'd e f g i' 'b c h'
+practice 59 'b c e f g' 'd h i'
