@@ -29,6 +29,11 @@ const random_seeds = 1_000_000
 // A file is only ever written by an update, which takes its turn and replaces the file whole.
 claim never uses files except [files.read, io.update]
 
+// Practice never changes the diary, or creates it.
+claim before io.update(_, _) {
+  any cli.read<Options>(_, _, _, _, _) returned options { options.from is none }
+}
+
 type Game { climb: Climb, book: Book }
 
 // What a game has of a diary. Practice can list one, but has no file to save to.

@@ -55,10 +55,43 @@ pub table Obstacle | message: LogLine {
   dead_end         | "there's no way down from its holds 1 to 4"
 }
 
+// The left hand, the left foot, the right foot and the right hand have holds 1 to 4 of this branch,
+// counted from one end or the other.
+spec fn is_by_trunk(stance: Stance, letter: u8) -> Bool {
+  [left_hand, right_hand, left_foot, right_foot] = stance
+  numbers = (left_hand.number, left_foot.number, right_foot.number, right_hand.number)
+  numbers is (1, 2, 3, 4) | (4, 3, 2, 1) and every hold in stance { hold.branch == letter }
+}
+
+spec fn is_left_to_right(stance: Stance) -> Bool {
+  [left_hand, right_hand, left_foot, right_foot] = stance
+  left_hand.x < left_foot.x < right_foot.x < right_hand.x
+}
+
 // Starts the sloth on one branch of a tree, by the trunk. Fails with an Obstacle.
 pub fn Puzzle.from_branch(tree: Tree, letter: u8) -> Puzzle {
-  first = tree.holds.first_where(hold => hold.branch == letter) else fail Obstacle.no_branch
-  if first.y == 0 { fail Obstacle.root }
+  spec is_root = any hold in tree.holds { hold.branch == letter and hold.y == 0 }
+  claim if succeeds { result.tree == tree and is_by_trunk(result.start, letter) }
+
+  // The sloth never starts on the ground, or where it can't get there.
+  claim if succeeds {
+    not moves.touches_ground(result.start) and has_way_down(tree, result.start)
+  }
+
+  // No branch is turned down if it will do, and the sloth hangs from it the right way around.
+  claim every stance: Stance {
+    if is_well_named(tree)
+        and not is_root
+        and is_by_trunk(stance, letter)
+        and is_left_to_right(stance)
+        and is_perch(tree, stance)
+        and has_way_down(tree, stance) {
+      succeeds and result.start == stance
+    }
+  }
+
+  if not tree.holds.any(hold => hold.branch == letter) { fail Obstacle.no_branch }
+  if tree.holds.any(hold => hold.branch == letter and hold.y == 0) { fail Obstacle.root }
   start = perch_on(tree, letter) else fail Obstacle.no_perch
   if not can_hang(tree, start) { fail Obstacle.no_perch }
   Puzzle.solve(tree, start) else fail Obstacle.dead_end
