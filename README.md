@@ -7,6 +7,7 @@ you leave them.
     stet build
     tmp/main 7    # plays tree 7. Leave out the seed for a random tree
     tmp/main --diary diary.txt    # keeps a diary, and resumes its last unfinished climb
+    tmp/main 7 --from f    # practices from branch f
 
 It's best in a window of 80 columns and 45 rows. Here's the top of tree 7, after `rh c2`:
 
@@ -55,6 +56,19 @@ If a save fails, the game says so, plays on and tries again at the next change. 
 the last save failed. It won't start, and ends with 2, if the diary can't be read, has a malformed or
 repeated line, or has a line for this tree that the rules don't bear out.
 
+## Practice
+
+`--from d` starts the sloth on holds 1 to 4 of branch d, hanging as it does at the top. The letter
+may be a capital. Effort starts at 0, par is the least effort from there, and restart and undo go
+back no further.
+
+Practice stays out of the diary, even with `--from a`: nothing is resumed, saved or compared with a
+best. The diary is still checked for damage, chooses the tree if there's no seed, and can be listed.
+
+The game says why and ends with 2 if it's given a root, a letter that the tree doesn't have, or
+anything but one letter. It does the same if there's no way down from those four holds, as with
+branch c of tree 7. About three branches in ten are like that.
+
 ## What's proved, and what isn't
 
 Proved:
@@ -74,10 +88,13 @@ Proved:
   hinted. Undo restores the pose and the effort from before the last move, and restart goes back to
   the start with no effort spent. Only restart clears the hint mark. None of them changes the tree,
   and only quit or a grip on the ground ends the game.
-- Every tree has a way down by allowed moves, and par is the least effort of any. Nobody gets down
-  for less.
-- Every tree would have no way down if it didn't bend, and the descent that sets its par crosses the
-  trunk and bends two branches by 25 cm or more.
+- Every game has a way down from its start by allowed moves, and par is the least effort of any.
+  Nobody gets down for less.
+- From the top, every tree would have no way down if it didn't bend, and the descent that sets its
+  par crosses the trunk and bends two branches by 25 cm or more.
+- A start on a branch is on its holds 1 to 4, on the same tree, and off the ground. If those holds
+  run outward in order, the limbs go left hand, left foot, right foot and right hand from the left,
+  and a branch is only turned down if it's a root, or the sloth can't hang there or get down.
 - A hint names a move just when there's still a way down, and that move begins an easiest one. So
   hinted moves are never refused, never meet a dead end and can't go on for ever. From a dead end, a
   hint gives the fewest moves to undo.
@@ -90,6 +107,7 @@ Proved:
 - Entering a climb in a diary never loses or worsens a best, and leaves other trees' records as they
   were, in the same order. A descent becomes the best just when there's none or it's better, and a
   climb is kept just when it's unfinished and has a move or a hint.
+- A game that's started with `--from` never writes or creates a file, so it never changes a diary.
 
 Checked on every run: before a tree is shown, its descent is also played through by the player's
 rules. It's proved that the check accepts just the real ways down, and that `Puzzle.solve` can't
@@ -109,7 +127,10 @@ Where the proofs stop:
 Also only tested:
 - A seed keeps its tree, its start and its par. test/seeds.stet pins 14 seeds.
 - On a grown tree only the roots are at ground level, and no branch sags to it.
+- A grown branch has holds 1 to 4, which run outward in order.
 - A diary's changed line goes last, and with no seed its last climb is resumed.
+- Practice starts on the branch that was typed, or gives the right reason why not. It checks and
+  lists the diary, and resumes nothing.
 - The exit codes.
 
 test/dead_ends.stet also compares par and the printed hints with a plain search, on grown trees and
