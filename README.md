@@ -71,67 +71,66 @@ branch c of tree 7. About three branches in ten are like that.
 
 ## What's proved, and what isn't
 
-Proved:
+Proved of the climb:
 - The limbs that are holding on carry exactly the sloth's weight. Each has some of it, and a limb
-  that has let go has none. A claw that's no lower than another, and no further from the middle,
-  carries at least as much, give or take 3 g of rounding.
+  that has let go has none.
+- Measured on the unbent tree, a claw that's no lower than another, and no further from the sloth's
+  middle, carries at least as much, give or take 3 g of rounding.
 - The loads, the sag of a branch, the place of the body and the cost of a move follow their
   formulas, on both sides of the trunk. A branch only bends down, and not at all while no claw holds
   it.
 - A move is made just when its hold is free and no limb would be past its reach: after letting go,
-  while reaching, or after gripping. Even at the start, the sloth rests on four different holds of
-  its tree, and is never overstretched. It's down just when a claw has a hold at ground level.
+  while reaching, or after gripping. The grips on offer are exactly those moves.
+- Even at the start, the sloth rests on four different holds of its tree, and is never
+  overstretched. It's down just when a claw has a hold at ground level.
 - A refusal's reason is true: the limb that has the hold, or one that would be overstretched, with
   when and by how much.
-- Once a line has been read as a command, a grip moves the limb that it names to the hold that it
-  names. A refused move, a preview and `diary` change nothing, and a hint only marks the climb as
-  hinted. Undo restores the pose and the effort from before the last move, and restart goes back to
-  the start with no effort spent. Only restart clears the hint mark. None of them changes the tree,
-  and only quit or a grip on the ground ends the game.
+- A grip moves the limb that it names to the hold that it names. A refused move, a preview and
+  `diary` leave the climb as it was, and a hint only marks it as hinted.
+- Undo restores the pose and the effort from before the last move. Restart goes back to the start
+  with no effort spent, and nothing else clears the hint mark.
+- No command changes the tree, and only quit or a grip on the ground ends the game.
 - Every game has a way down from its start by allowed moves, and par is the least effort of any.
-  Nobody gets down for less.
+  Nobody gets down for less. The game also plays that descent through before it shows the tree.
 - From the top, every tree would have no way down if it didn't bend, and the descent that sets its
   par crosses the trunk and bends two branches by 25 cm or more.
-- A start on a branch is on its holds 1 to 4, on the same tree, and off the ground. If those holds
-  run outward in order, the limbs go left hand, left foot, right foot and right hand from the left,
-  and a branch is only turned down if it's a root, or the sloth can't hang there or get down.
 - A hint names a move just when there's still a way down, and that move begins an easiest one. So
   hinted moves are never refused, never meet a dead end and can't go on for ever. From a dead end, a
   hint gives the fewest moves to undo.
-- No two labels in the picture's layout overlap. That each claw, hold and branch, and the face, gets
-  a label and is drawn is only tested.
-- Replaying the record of a climb gives back exactly that climb: its grips, its effort, its hint
+- No two labels in the picture are given overlapping places.
+
+Proved of the diary:
+- Replaying a climb's saved moves gives back exactly that climb: its grips, its effort, its hint
   mark and all that undo returns to.
-- Once a diary's lines have been read, a tree's are accepted just when the rules bear them out. So a
-  resumed sloth is where its line's moves lead, each of them is allowed, and its effort is their sum.
-- Entering a climb in a diary never loses or worsens a best, and leaves other trees' records as they
-  were, in the same order. A descent becomes the best just when there's none or it's better, and a
-  climb is kept just when it's unfinished and has a move or a hint.
+- The lines of the tree that you start are accepted just when the rules bear them out: each move is
+  allowed, the effort and par are right, and only a best reaches the ground. Other trees' lines are
+  checked only for form, as are edits made during play, so `diary` can list a best that's false.
+- Entering a climb never loses or worsens a best, and leaves other trees' entries as they were, in
+  the same order. A descent becomes the best just when there's none or it's better. A climb is kept
+  just when it's unfinished and has a move or a hint.
+
+Proved of practice:
 - A game that's started with `--from` never writes or creates a file, so it never changes a diary.
+- A start on a branch is on its holds 1 to 4, on the same tree, and off the ground.
+- If a branch has holds 1 to 4 in order from the trunk, the limbs take them from the left as left
+  hand, left foot, right foot and right hand. Such a branch is only turned down if it's a root, or
+  the sloth can't hang there or get down.
 
-Checked on every run: before a tree is shown, its descent is also played through by the player's
-rules. It's proved that the check accepts just the real ways down, and that `Puzzle.solve` can't
-skip it. That's the only code that makes a puzzle, though no proof says so.
-
-Where the proofs stop:
-- They're about calls that return. That growing a tree and searching it come to an end, soon and
-  without a panic, is only tested.
-- They take the stiffness of each wood as given. Tests pin those three numbers.
-- The allowed grips, the hints and the reasons are proved, but not the text that shows them. The
-  drawing, the wording, the spelling of a hold's name and reading a line as a command are only
-  tested.
-- They cover a diary in memory, and that files are only written through `io.update`. Reading and
-  writing its lines, and saving the right diary at the right time, are only tested. Those tests
+Where the proofs stop. All of this is only tested:
+- What you type and see: reading a line as a command, the wording, the numbers and names as they're
+  printed, and that each claw, hold and branch, and the face, is drawn.
+- Running the game: that it opens on the right tree, branch or saved climb, hands each line to the
+  rules, stops when they say so or its input ends, and gives the right exit code. With no seed, it
+  resumes the diary's last climb. Practice checks and lists the diary, resumes nothing, and gives
+  the right reason if it can't start.
+- The diary's file, since its rules are proved of a diary in memory. That means reading and writing
+  its lines, putting a changed line last, and saving the right diary at the right time. The tests
   include kills, power cuts and a second game in the middle of a save, and damage during play.
-
-Also only tested:
-- A seed keeps its tree, its start and its par. test/seeds.stet pins 14 seeds.
-- On a grown tree only the roots are at ground level, and no branch sags to it.
-- A grown branch has holds 1 to 4, which run outward in order.
-- A diary's changed line goes last, and with no seed its last climb is resumed.
-- Practice starts on the branch that was typed, or gives the right reason why not. It checks and
-  lists the diary, and resumes nothing.
-- The exit codes.
+- That growing a tree and searching it come to an end, soon and without a crash.
+- That a seed keeps its tree, its start and its par. test/seeds.stet pins 14 seeds.
+- The shape of a grown tree: only the roots are at ground level, no branch sags to it, and each
+  branch has holds 1 to 4 in order from the trunk.
+- The stiffness of each wood. The proofs take those three numbers as given.
 
 test/dead_ends.stet also compares par and the printed hints with a plain search, on grown trees and
 from real dead ends. The longer proofs are in src/proofs/.
