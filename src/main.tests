@@ -225,6 +225,25 @@ test "on the same tree, the last save sets the climb, and a best is never worsen
   })
 }
 
+// What a player types to make these moves.
+fn as_typed(grips: Str) -> Text {
+  grips.words().list().chunks(2).map(words => words.join(" ") + "\n").join("")
+}
+
+test "a second window doesn't wipe out the first one's climb" with scenarios {
+  with_game(() => {
+    second = open_game("58 --diary d")
+    expect run_command("58 --diary d", input: "{as_typed(nearly)}quit\n").exit_code == 0
+    expect ask(second, "hint").starts_with("Try rh a5.\nNext grip?")
+    expect read_file("d") == nearly_down
+    expect second.stderr()
+      == "sloth: couldn't save the diary: this tree's climb was changed elsewhere\n"
+
+    second.close_input()
+    expect second.wait_for_exit(1m) == 1 and read_file("d") == nearly_down
+  })
+}
+
 test "two games that save at once lose nothing" with scenarios {
   set_time_limit(120s)
   with_game(() => {
@@ -376,8 +395,8 @@ test "the diary chooses the tree to practice, and even branch a stays out of it"
 
 test "a whole descent in practice doesn't create a missing diary" with scenarios {
   with_game(() => {
-    grips = "{nearly} rh s3".words().list().chunks(2).map(words => words.join(" ")).join("\n")
-    result = run_command("58 --from a --diary diary.txt", input: "hint\ndiary\n{grips}\n")
+    grips = as_typed("{nearly} rh s3")
+    result = run_command("58 --from a --diary diary.txt", input: "hint\ndiary\n{grips}")
     expect result.exit_code == 0 and listed(result) == ["Your diary is empty."]
     expect result.stdout.ends_with("No sloth could have done less.\n")
     expect read_file("diary.txt") is none
