@@ -1,0 +1,109 @@
+// Several games play one tree, and share a diary on a disk that may fail.
+import system { FakeDisk, FakeLog }
+import ./samples { small_climb }
+
+with Fs, Disk, FileInfo, FileControl = FakeDisk.new(), Log = FakeLog.new()
+
+// With so few choices, two games often have the same climb.
+type Action = advance | finish | hint | undo | restart | reopen
+type Seat = Int where 0 <= it <= 2
+
+// How many changes to the disk work before one fails. A save makes fewer than 8.
+type Fault = Int where 0 <= it <= 8
+
+data Step { seat: Seat, action: Action, fault: Fault? }
+
+// A game, and the climb lines that it has had to do with.
+data Window {
+  climb: Climb,
+  file: DiaryFile,
+  opened_with: Text?,
+  last_saved: Text?,
+  made: Set<Text>,
+}
+
+fn line_in_file(kind: Str) -> Text? {
+  contents = Fs.files.get("d") else return none
+  contents.utf8_lossy().lines().first_where(line => line.starts_with("1 {kind} "))
+}
+
+fn spelled(climb: Climb, kind: Str) -> Text {
+  grips = climb.route.map(move => " {move.name()}").join("")
+  "1 {kind} {climb.aid.name} {climb.now.effort} 63{grips}"
+}
+
+fn climb_line(climb: Climb) -> Text? {
+  is_blank = climb.aid == :unaided and climb.route.is_empty()
+  if climb.is_down() or is_blank { none } else { spelled(climb, "climb") }
+}
+
+fn open_window(top: Climb) -> Window {
+  diary = load("d")
+  climb = diary.resume(1, top.puzzle) else top
+  file = DiaryFile("d", diary, 1, climb)
+  Window { climb, file, opened_with: line_in_file("climb"), last_saved: none, made: Set() }
+}
+
+fn advance(edit climb: Climb) { _ = climb.make(climb.puzzle.descent[climb.route.size]) }
+
+// Plays the steps. `check` gets each window whose climb changed, once it has tried to save that,
+// with the step and the climb line that was in the file before.
+fn play<E>(steps: [Step], check: fn(edit Window, Step, Text?) fails E) {
+  top = small_climb()
+  var windows = List.filled_by(3, _ => open_window(top))
+  for step in steps {
+    edit window = windows[step.seat]
+    if step.action == :reopen or window.climb.is_down() { window = open_window(top) }
+    (before, found) = (window.climb, line_in_file("climb"))
+    match step.action {
+      :advance => advance(edit window.climb)
+      :finish => while not window.climb.is_down() { advance(edit window.climb) }
+      :hint => window.climb.mark_hinted()
+      :undo => _ = window.climb.undo()
+      :restart => window.climb.restart()
+      :reopen => {}
+    }
+
+    Fs.failing_changes = if step.fault is some(working) { [working] } else { [] }
+    _ = window.file.keep(window.climb)
+    Fs.failing_changes = []
+    if window.climb == before {
+      expect line_in_file("climb") == found
+    } else {
+      check(edit window, step, found)
+    }
+  }
+}
+
+test "no game replaces or removes a climb that it didn't open with or make" (steps: List<Step>) {
+  play(steps, (edit window, _, found) => {
+    if found is some(line) and line_in_file("climb") != line {
+      expect window.opened_with == line or window.made.has(line)
+    }
+
+    if climb_line(window.climb) is some(line) { window.made.add(line) }
+  })
+}
+
+test "a save sets the climb line just when the file's is missing or the game's own" (
+  steps: List<Step>,
+) {
+  play(steps, (edit window, step, found) => {
+    (line, left) = (climb_line(window.climb), line_in_file("climb"))
+    is_own = found is none or [window.opened_with, window.last_saved, line].has(found)
+    if is_own {
+      expect left == line or (window.file.last_save_failed and left == found)
+      if not window.file.last_save_failed or (left is not none and left == line) {
+        window.last_saved = line
+      }
+    } else {
+      expect left == found
+    }
+
+    if not is_own and not window.climb.is_down() {
+      expect window.file.last_save_failed
+    } else if step.fault is none {
+      expect not window.file.last_save_failed
+    }
+  })
+}
