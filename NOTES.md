@@ -23,6 +23,7 @@
 11. Practice never changes my diary.
 12. Without `--from`, every seed gives the same tree, start and par as before, and my old diaries
     still open.
+13. A game never replaces or removes an unfinished climb that it didn't open with or make itself.
 
 ## Other rules
 - The sloth is down when any claw grips one of the roots on the ground.
@@ -60,8 +61,11 @@
   the next change replaces it.
 - If the save on the ground fails, the last line still compares the descent with the diary as last
   read, so it may say "New best" of one that wasn't kept. Standard error and code 1 say so.
-- A save checks only form. If this tree's lines are edited during play, it replaces the climb and
-  takes the best at its word, and the tree's next start checks that best.
+- A save checks only form. If this tree's best is edited during play, it's taken at its word, and
+  the tree's next start checks it. An edited climb counts as changed elsewhere.
+- The line that a game opened with stays its own to replace, even after it has saved others.
+- A save can fail after its file is in place. If the game then reads its line back, that's the line
+  that it last saved, though the save still counts as failed.
 - Practice checks this tree's lines against the descent from the top, before it looks for the
   branch. Its `diary` lists the file as it was at the start.
 - `--from` never changes which tree is chosen. If a random tree can't be started from that branch,

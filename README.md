@@ -49,8 +49,13 @@ and one `best` line:
     7 climb unaided 14 455 rh c2
 
 That's the seed, the kind, `unaided` or `hinted`, the effort, par and the moves. A hint marks a climb
-until you restart. An unaided descent beats a hinted one, and then less effort wins. Games that run
-at once may share a diary.
+until you restart. An unaided descent beats a hinted one, and then less effort wins.
+
+Games that run at once may share a diary. A game replaces or removes its tree's climb line only if
+that's the line that it opened with, last saved, or is now saving. If the file has a different one,
+the save fails, and the game says that this tree's climb was changed elsewhere. On the ground, the
+descent is still compared with the best and kept if it's better. The other climb then stays, and the
+save has worked.
 
 If a save fails, the game says so, plays on and tries again at the next change. It ends with 1 if
 the last save failed. It won't start, and ends with 2, if the diary can't be read, has a malformed or
@@ -106,8 +111,11 @@ Proved of the diary:
   allowed, the effort and par are right, and only a best reaches the ground. Other trees' lines are
   checked only for form, as are edits made during play, so `diary` can list a best that's false.
 - Entering a climb never loses or worsens a best, and leaves other trees' entries as they were, in
-  the same order. A descent becomes the best just when there's none or it's better. A climb is kept
-  just when it's unfinished and has a move or a hint.
+  the same order. A descent becomes the best just when there's none or it's better.
+- Given the lines that are a game's own, entering its climb never replaces or removes any other. It
+  fails, and changes nothing, just when such a line is in the way of an unfinished climb. With none
+  in the way, a climb is kept just when it's unfinished and has a move or a hint. Keeping track of
+  which lines are the game's own is only tested.
 
 Proved of practice:
 - A game that's started with `--from` never writes or creates a file, so it never changes a diary.

@@ -89,15 +89,37 @@ spec fn Diary.other_trees(self, seed: u64) -> [MapEntry<Heading, Record>] {
   @records.entry_list().filter(entry => entry.key.seed != seed)
 }
 
-// Brings this tree's lines up to date with a climb's record.
-pub fn Diary.enter(edit self, seed: u64, record: Record, is_down: Bool) {
+pub fn Diary.climb_on(self, seed: u64) -> Record? { @records.get(Heading { seed, kind: :climb }) }
+
+// A climb has no line once it's down, or while it has neither a move nor a hint.
+pub fn climb_line(record: Record, is_down: Bool) -> Record? {
+  is_blank = record.aid == :unaided and record.grips.is_empty()
+  if is_down or is_blank { none } else { record }
+}
+
+pub data ChangedElsewhere {}
+
+pub ChangedElsewhere is Shown {
+  fn text(self) -> LogLine { "this tree's climb was changed elsewhere" }
+}
+
+// Brings this tree's lines up to date with a climb's record. `own` has the climb lines that this
+// game may replace or remove. Any other stays, and then only a descent can be entered: an
+// unfinished climb fails with ChangedElsewhere.
+pub fn Diary.enter(edit self, seed: u64, record: Record, is_down: Bool, own: [Record?]) {
   spec climb = Heading { seed, kind: :climb }
   spec best = Heading { seed, kind: :best }
-  claim if not is_down and (record.aid == :hinted or record.grips.size > 0) {
-    @records.get(climb) == record
-  } else {
-    not @records.has(climb)
+  spec found = (old @records).get(climb)
+  spec has_line = not is_down and (record.aid == :hinted or record.grips.size > 0)
+  spec is_foreign = found is not none and not own.has(found) and not (has_line and found == record)
+  claim fails == (is_foreign and not is_down)
+  claim if fails { identical(self, old self) }
+  claim if not is_foreign {
+    if has_line { @records.get(climb) == record } else { not @records.has(climb) }
   }
+
+  // A climb that isn't this game's own is never replaced or removed.
+  claim if found is not none and not own.has(found) { @records.get(climb) == found }
 
   claim if is_down and (old self).judge(seed, record) is :new_best(_) {
     @records.get(best) == record
@@ -112,8 +134,13 @@ pub fn Diary.enter(edit self, seed: u64, record: Record, is_down: Bool) {
 
   claim @other_trees(seed) == (old self).other_trees(seed)
 
-  is_blank = record.aid == :unaided and record.grips.is_empty()
-  @set(Heading { seed, kind: :climb }, if is_down or is_blank { none } else { record })
+  (kept, line) = (@climb_on(seed), climb_line(record, is_down))
+  if kept is none or kept == line or own.has(kept) {
+    @set(Heading { seed, kind: :climb }, line)
+  } else if not is_down {
+    fail ChangedElsewhere {}
+  }
+
   if is_down and @judge(seed, record) is :new_best(_) {
     @set(Heading { seed, kind: :best }, record)
   }

@@ -91,7 +91,7 @@ test "resuming checks both of the tree's lines against the rules, and no others"
 type Few = Int where 0 <= it <= 2
 data Entry { seed: Few, aid: Aid, effort: Few, moves: Few, is_down: Bool }
 
-// The ticket's rules, on plain lines.
+// The rules for one game at a time, on plain lines.
 fn enter_in_model(edit lines: List<Text>, entry: Entry) {
   rest = "{entry.aid.name} {entry.effort} 9" + " lh a5".repeat(entry.moves)
   (climb, best) = ("{entry.seed} climb ", "{entry.seed} best ")
@@ -114,7 +114,8 @@ test "a diary agrees with a plain list of lines" (entries: List<Entry>) {
   for entry in entries {
     grips = List.filled(entry.moves, Grip { limb: :left_hand, hold: "a5" })
     record = Record { aid: entry.aid, effort: entry.effort, par: 9, grips }
-    diary.enter(u64(entry.seed), record, entry.is_down)
+    seed = u64(entry.seed)
+    diary.enter(seed, record, entry.is_down, [diary.climb_on(seed)])
     enter_in_model(edit lines, entry)
     expect diary.contents() == lines.map(line => line + "\n").join("")
   }

@@ -1,7 +1,7 @@
 // Keeps one game's climb in a diary's file, which other games may be using too.
 import io
 import ./climb { Climb }
-import ./diary { Diary, Verdict }
+import ./diary { Diary, Verdict, climb_line }
 import ./record { Record }
 
 // A missing file is an empty diary.
@@ -12,13 +12,15 @@ pub fn load(path: Path) -> Diary {
 pub type DiaryFile {
   path: Path,
   seed: u64,
-  latest: Record,  // The climb as of its last change, whether or not that could be saved.
+  latest: Record,        // The climb as of its last change, whether or not that could be saved.
+  opened_with: Record?,  // This and the next are the only climb lines that a save may replace.
+  last_saved: Record? = none,
   pub readonly diary: Diary,  // As this game last read or saved it.
   pub readonly last_save_failed: Bool = false,
 }
 
 pub fn DiaryFile.new(take path: Path, take diary: Diary, seed: u64, climb: Climb) -> DiaryFile {
-  DiaryFile { path, seed, latest: Record(climb), diary }
+  DiaryFile { path, seed, latest: Record(climb), opened_with: diary.climb_on(seed), diary }
 }
 
 // Saves the climb if it has changed. Returns a verdict if that change reached the ground.
@@ -26,20 +28,31 @@ pub fn DiaryFile.keep(edit self, climb: Climb) -> Verdict? {
   record = Record(climb)
   if record == @latest { return none }
   @latest = record
+  line = climb_line(record, climb.is_down())
 
   // Other games wait from the read to the write, so nothing that they've saved is lost.
   @last_save_failed = false
+  var written: Diary? = none
   io.update(@path, contents => {
     @diary = Diary.parse(contents else [])
     var changed = copy @diary
-    changed.enter(@seed, record, climb.is_down())
+    changed.enter(@seed, record, climb.is_down(), [@opened_with, @last_saved])
+    written = changed
     changed.contents().into_bytes()
   }) catch e {
     Log.line("sloth: couldn't save the diary: {e}")
     @last_save_failed = true
+
+    // A write can fail after the new file is in place, and its line is then this game's own.
+    if written is not none and line is some(tried) and @has_line(tried) { @last_saved = line }
   }
 
   verdict: Verdict? = if climb.is_down() { @diary.judge(@seed, record) } else { none }
-  if not @last_save_failed { @diary.enter(@seed, record, climb.is_down()) }
+  if not @last_save_failed and written is some(saved) { (@diary, @last_saved) = (saved, line) }
   verdict
+}
+
+// False if the file can't be read, so that a line in doubt is left alone.
+fn DiaryFile.has_line(self, line: Record) -> Bool {
+  (load(@path) catch _ { return false }).climb_on(@seed) == line
 }

@@ -32,7 +32,7 @@ fn spelled(climb: Climb, kind: Str) -> Text {
   "1 {kind} {climb.aid.name} {climb.now.effort} 63{grips}"
 }
 
-fn climb_line(climb: Climb) -> Text? {
+fn line_for(climb: Climb) -> Text? {
   is_blank = climb.aid == :unaided and climb.route.is_empty()
   if climb.is_down() or is_blank { none } else { spelled(climb, "climb") }
 }
@@ -45,6 +45,10 @@ fn open_window(top: Climb) -> Window {
 }
 
 fn advance(edit climb: Climb) { _ = climb.make(climb.puzzle.descent[climb.route.size]) }
+
+fn fail_after(fault: Int?) {
+  Fs.failing_changes = if fault is some(working) { [working] } else { [] }
+}
 
 // Plays the steps. `check` gets each window whose climb changed, once it has tried to save that,
 // with the step and the climb line that was in the file before.
@@ -64,9 +68,9 @@ fn play<E>(steps: [Step], check: fn(edit Window, Step, Text?) fails E) {
       :reopen => {}
     }
 
-    Fs.failing_changes = if step.fault is some(working) { [working] } else { [] }
+    fail_after(step.fault)
     _ = window.file.keep(window.climb)
-    Fs.failing_changes = []
+    fail_after(none)
     if window.climb == before {
       expect line_in_file("climb") == found
     } else {
@@ -81,7 +85,7 @@ test "no game replaces or removes a climb that it didn't open with or make" (ste
       expect window.opened_with == line or window.made.has(line)
     }
 
-    if climb_line(window.climb) is some(line) { window.made.add(line) }
+    if line_for(window.climb) is some(line) { window.made.add(line) }
   })
 }
 
@@ -89,7 +93,7 @@ test "a save sets the climb line just when the file's is missing or the game's o
   steps: List<Step>,
 ) {
   play(steps, (edit window, step, found) => {
-    (line, left) = (climb_line(window.climb), line_in_file("climb"))
+    (line, left) = (line_for(window.climb), line_in_file("climb"))
     is_own = found is none or [window.opened_with, window.last_saved, line].has(found)
     if is_own {
       expect left == line or (window.file.last_save_failed and left == found)
@@ -106,4 +110,15 @@ test "a save sets the climb line just when the file's is missing or the game's o
       expect not window.file.last_save_failed
     }
   })
+}
+
+test "a save that fails at any point doesn't keep the next from working" {
+  var window = open_window(small_climb())
+  for fault in [some(each(0..8)), some(each(0..8)), none] {
+    advance(edit window.climb)
+    fail_after(fault)
+    _ = window.file.keep(window.climb)
+  }
+
+  expect not window.file.last_save_failed and line_in_file("climb") == line_for(window.climb)
 }

@@ -2,6 +2,7 @@
 import server/scenarios {
   CommandResult, HostProcess, read_file, run_command, start_command, write_file,
 }
+import sim
 import ./samples { climb_from, tree_seven }
 
 fn with_game(scene: fn()) { scenarios.run(main, autostart: false, scene) }
@@ -212,7 +213,7 @@ test "if the save on the ground fails, the climb is still there to finish" with 
   })
 }
 
-test "on the same tree, the last save sets the climb, and a best is never worsened" with scenarios {
+test "a second game saves once the first is down, and never worsens its best" with scenarios {
   with_game(() => {
     write_file("diary.txt", nearly_down)
     (first, second) = (open_game("--diary diary.txt"), open_game("--diary diary.txt"))
@@ -241,6 +242,55 @@ test "a second window doesn't wipe out the first one's climb" with scenarios {
 
     second.close_input()
     expect second.wait_for_exit(1m) == 1 and read_file("d") == nearly_down
+  })
+}
+
+test "a descent is kept or compared, and leaves another game's climb where it is" with scenarios {
+  with_game(() => {
+    write_file("d", nearly_down)
+    (first, second) = (open_game("--diary d"), open_game("--diary d"))
+    expect run_command("--diary d", input: "undo\n").exit_code == 0
+    other = read_file("d") else panic("no diary")
+
+    expect ask(first, "rh s3").ends_with("New best: 394, unaided.\n")
+    expect first.wait_for_exit(1m) == 0 and first.stderr() == ""
+    expect read_file("d") == other + down_at_par
+
+    _ = ask(second, "hint")
+    expect second.stderr().contains("changed elsewhere")
+    expect ask(second, "rh s3").ends_with("Your best is still 394, unaided.\n")
+    expect second.wait_for_exit(1m) == 0 and read_file("d") == other + down_at_par
+  })
+}
+
+test "a hand-written line with no moves is one that the game opened with" with scenarios {
+  with_game(() => {
+    write_file("d", "58 climb unaided 0 394\n")
+    expect run_command("--diary d", input: "rh a5\n").exit_code == 0
+    expect read_file("d") == "58 climb unaided 16 394 rh a5\n"
+  })
+}
+
+test "of two games that first save one tree at once, one keeps its climb" with scenarios {
+  set_time_limit(120s)
+  with_game(() => {
+    operation = each(1..=30)
+    (first, second) = sim.pause_at_file_operation(
+      operation,
+      1m,
+      () => run_command("58 --diary d", input: "rh a5\n"),
+      _ => run_command("58 --diary d", input: "hint\n"),
+    )
+
+    // The one that came later either resumed the other's climb, or was told of it.
+    expect read_file("d") == match (first.exit_code, second?.exit_code) {
+      (0, none | some(1)) => "58 climb unaided 16 394 rh a5\n"
+      (1, some(0)) => "58 climb hinted 0 394\n"
+      (0, some(0)) => "58 climb hinted 16 394 rh a5\n"
+      else => panic("neither game saved")
+    }
+
+    if operation == 30 { expect second is none }  // So no operation was left out.
   })
 }
 
