@@ -203,6 +203,17 @@ test "a diary that's damaged during play is left alone, and the next change trie
   })
 }
 
+test "quit saves a climb whose folder was made too late" with scenarios {
+  with_game(() => {
+    game = open_game("58 --diary later/d")
+    for line in as_typed(nearly).lines()[..5] { _ = ask(game, line) }
+    write_file("later/other", "")
+    expect ask(game, "quit") == "It can wait another day.\n"
+    expect game.wait_for_exit(1m) == 0 and game.stderr().lines().size == 5
+    expect read_file("later/d") == "58 climb unaided 72 394 rh a5 rf a6 lf a7 rh d5 lf d6\n"
+  })
+}
+
 test "if the save on the ground fails, the climb is still there to finish" with scenarios {
   with_game(() => {
     write_file("diary.txt", nearly_down)
