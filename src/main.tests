@@ -214,6 +214,60 @@ test "quit saves a climb whose folder was made too late" with scenarios {
   })
 }
 
+table Typed | line: Str {
+  grip      | "rh a5"
+  hint      | "hint"
+  undo      | "undo"
+  restart   | "restart"
+  look      | "look"
+}
+
+// What keeps a save from working. Each can be mended.
+type Trouble = denied | damaged | other_climb
+
+fn make_trouble(trouble: Trouble?) {
+  scenarios.main_host().edit_disk(disk => disk.denied = if trouble == :denied { ["d"] } else { [] })
+  write_file("d", match trouble {
+    some(:damaged) => "oops\n"
+    some(:other_climb) => nearly_down
+    some(:denied) | none => on_ten
+  })
+}
+
+type Turns = List<(Typed, Trouble?)> where it.size <= 5
+
+test "stopping saves just what's unsaved, and ends with 1 only if it still can't" (
+  turns: Turns,
+  last_trouble: Trouble?,
+  quits: Bool,
+) with scenarios {
+  set_time_limit(120s)
+  with_game(() => {
+    // A second game, whose saves all work, shows what there is to save.
+    write_file("sound", on_ten)
+    (game, sound) = (open_game("58 --diary d"), open_game("58 --diary sound"))
+    var is_unsaved = false
+    for (typed, trouble) in turns {
+      make_trouble(trouble)
+      before = read_file("sound")
+      expect ask(game, typed.line) == ask(sound, typed.line)
+      if read_file("sound") != before { is_unsaved = trouble is not none }
+    }
+
+    make_trouble(last_trouble)
+    (untouched, complaints) = (read_file("d"), game.stderr().lines().size)
+    for stopped in [game, sound] {
+      if quits { stopped.type_text("quit\n") } else { stopped.close_input() }
+    }
+
+    failures = if is_unsaved and last_trouble is not none { 1 } else { 0 }
+    expect game.wait_for_exit(1m) == failures and sound.wait_for_exit(1m) == 0
+    expect game.stdout() == sound.stdout() and game.stderr().lines().size == complaints + failures
+    expect read_file("d")
+      == if is_unsaved and failures == 0 { read_file("sound") } else { untouched }
+  })
+}
+
 test "if the save on the ground fails, the climb is still there to finish" with scenarios {
   with_game(() => {
     write_file("diary.txt", nearly_down)
