@@ -50,8 +50,10 @@
   is damaged at the start. The first line with a fault of form is named, or else the first of this
   tree's that the rules don't bear out.
 - Any `hint` makes the climb hinted. Restart clears that, and undo doesn't.
-- Only a change to the moves or the hint mark is saved. So a second hint, a refused move or `quit`
-  neither moves a line to the end nor retries a failed save.
+- Only a change to the moves or the hint mark is saved. So a second hint or a refused move neither
+  moves a line to the end nor retries a failed save.
+- A failed save isn't tried again on the ground, or when a signal, unreadable input or a reader
+  that has gone away ends the game.
 - A descent is compared with the best that's in the file on arrival, which another game may have
   set. Unaided beats hinted, then less effort wins, and a tie keeps the old one.
 - A diary's line has to be spelled as the game writes it, so that saving can't alter it. A blank

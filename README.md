@@ -57,9 +57,11 @@ the save fails, and the game says that this tree's climb was changed elsewhere. 
 descent is still compared with the best and kept if it's better. The other climb then stays, and the
 save has worked.
 
-If a save fails, the game says so, plays on and tries again at the next change. It ends with 1 if
-the last save failed. It won't start, and ends with 2, if the diary can't be read, has a malformed or
-repeated line, or has a line for this tree that the rules don't bear out.
+If a save fails, the game says so, plays on and tries again at the next change, or else once more at
+`quit` or the end of input. It ends with 1 if the last save failed.
+
+The game won't start, and ends with 2, if the diary can't be read, has a malformed or repeated line,
+or has a line for this tree that the rules don't bear out.
 
 ## Practice
 

@@ -25,8 +25,18 @@ pub fn DiaryFile.new(take path: Path, take diary: Diary, seed: u64, climb: Climb
 
 // Saves the climb if it has changed. Returns a verdict if that change reached the ground.
 pub fn DiaryFile.keep(edit self, climb: Climb) -> Verdict? {
+  if Record(climb) == @latest { none } else { @save(climb) }
+}
+
+// Gives an unfinished climb one more try, if its last save failed.
+pub fn DiaryFile.retry(edit self, climb: Climb) {
+  claim (io.update called) == (old @last_save_failed and not climb.is_down())
+
+  if @last_save_failed and not climb.is_down() { _ = @save(climb) }
+}
+
+fn DiaryFile.save(edit self, climb: Climb) -> Verdict? {
   record = Record(climb)
-  if record == @latest { return none }
   @latest = record
   line = climb_line(record, climb.is_down())
 

@@ -36,6 +36,10 @@ claim before io.update(_, _) {
 
 type Game { climb: Climb, book: Book }
 
+fn Game.stop(edit self) {
+  if edit @book is :kept(file) { file.retry(@climb) }
+}
+
 // What a game has of a diary. Practice can list one, but has no file to save to.
 type Book = absent | read_only(Diary) | kept(DiaryFile)
 
@@ -111,9 +115,10 @@ fn play(edit game: Game) {
   var input = io.stdin()
   loop {
     Console.print(wording.prompt(game.climb))
-    line = input.read_line() else return
+    line = input.read_line() else return game.stop()
     reply = session.respond(edit game.climb, line.utf8_lossy(), game.book.diary())
     verdict = if edit game.book is :kept(file) { file.keep(game.climb) } else { none }
+    if reply.is_last { game.stop() }
     Console.print(reply.text)
     if verdict is some(given) { Console.print(wording.standing(given)) }
     if reply.is_last { return }

@@ -128,8 +128,8 @@ test "a game whose last save failed plays on, and ends with 1" with scenarios {
   with_game(() => {
     result = run_command("7 --diary missing/diary.txt", input: "hint\nquit\n")
     expect result.exit_code == 1 and result.stdout == run_command("7", input: "hint\nquit\n").stdout
-    expect result.stderr.starts_with("sloth: couldn't save the diary: ")
-    expect result.stderr.lines().size == 1
+    expect result.stderr.lines().all(line => line.starts_with("sloth: couldn't save the diary: "))
+    expect result.stderr.lines().size == 2
   })
 }
 
@@ -274,7 +274,7 @@ test "if the save on the ground fails, the climb is still there to finish" with 
     scenarios.set_disk_fault(:full)
     result = run_command("--diary diary.txt", input: "rh s3\n")
     expect result.exit_code == 1 and result.stdout.ends_with("New best: 394, unaided.\n")
-    expect read_file("diary.txt") == nearly_down
+    expect read_file("diary.txt") == nearly_down and result.stderr.lines().size == 1
   })
 }
 
