@@ -268,12 +268,22 @@ test "stopping saves just what's unsaved, and ends with 1 only if it still can't
   })
 }
 
+test "a descent that couldn't be saved isn't called a best" with scenarios {
+  set_time_limit(120s)
+  with_game(() => {
+    result = run_command("5 --diary missing/diary.txt", input: as_typed("{direct} rh r2"))
+    expect result.stdout.ends_with("could have done less.\nThis descent couldn't be saved.\n")
+    expect result.exit_code == 1 and result.stderr.lines().size == 17
+  })
+}
+
 test "if the save on the ground fails, the climb is still there to finish" with scenarios {
   with_game(() => {
     write_file("diary.txt", nearly_down)
     scenarios.set_disk_fault(:full)
     result = run_command("--diary diary.txt", input: "rh s3\n")
-    expect result.exit_code == 1 and result.stdout.ends_with("New best: 394, unaided.\n")
+    expect result.exit_code == 1
+      and result.stdout.ends_with("less.\nThis descent couldn't be saved.\n")
     expect read_file("diary.txt") == nearly_down and result.stderr.lines().size == 1
   })
 }
