@@ -20,6 +20,7 @@ data Window {
   opened_with: Text?,
   last_saved: Text?,
   made: Set<Text>,
+  verdict: Verdict? = none,
 }
 
 fn line_in_file(kind: Str) -> Text? {
@@ -69,7 +70,7 @@ fn play<E>(steps: [Step], check: fn(edit Window, Step, Text?) fails E) {
     }
 
     fail_after(step.fault)
-    _ = window.file.keep(window.climb)
+    window.verdict = window.file.keep(window.climb)
     fail_after(none)
     if window.climb == before {
       expect line_in_file("climb") == found
@@ -108,6 +109,20 @@ test "a save sets the climb line just when the file's is missing or the game's o
       expect window.file.last_save_failed
     } else if step.fault is none {
       expect not window.file.last_save_failed
+    }
+  })
+}
+
+test "a best that the player is told of is the one in the file" (steps: List<Step>) {
+  play(steps, (edit window, _, _) => {
+    (descent, best) = (spelled(window.climb, "best"), line_in_file("best"))
+    expect (window.verdict is none) == not window.climb.is_down()
+    expect (window.verdict is some(:new_best(_) | :old_best(_)))
+      == (window.climb.is_down() and not window.file.last_save_failed)
+
+    if window.verdict is some(:new_best(_)) { expect best == descent }
+    if window.verdict is some(:new_best(told) | :old_best(told)) {
+      expect load("d").records.get(diary.Heading { seed: 1, kind: :best }) == told
     }
   })
 }

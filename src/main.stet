@@ -34,6 +34,11 @@ claim before io.update(_, _) {
   any cli.read<Options>(_, _, _, _, _) returned options { options.from is none }
 }
 
+// The player only hears of a best if the save that compared it has worked.
+claim before wording.standing(verdict) {
+  if verdict is :new_best(_) | :old_best(_) { last io.update(_, _) returned _ }
+}
+
 type Game { climb: Climb, book: Book }
 
 fn Game.stop(edit self) {
