@@ -24,6 +24,7 @@
 12. Without `--from`, every seed gives the same tree, start and par as before, and my old diaries
     still open.
 13. A game never replaces or removes an unfinished climb that it didn't open with or make itself.
+14. If the game says "New best", that descent was saved in my diary.
 
 ## Other rules
 - The sloth is down when any claw grips one of the roots on the ground.
@@ -61,8 +62,6 @@
   and the last line needn't end in a newline.
 - A hand-written line for an unaided climb with no moves isn't damage. It resumes at the top, and
   the next change replaces it.
-- If the save on the ground fails, the last line still compares the descent with the diary as last
-  read, so it may say "New best" of one that wasn't kept. Standard error and code 1 say so.
 - A save checks only form. If this tree's best is edited during play, it's taken at its word, and
   the tree's next start checks it. An edited climb counts as changed elsewhere.
 - The line that a game opened with stays its own to replace, even after it has saved others.

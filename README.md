@@ -58,7 +58,8 @@ descent is still compared with the best and kept if it's better. The other climb
 save has worked.
 
 If a save fails, the game says so, plays on and tries again at the next change, or else once more at
-`quit` or the end of input. It ends with 1 if the last save failed.
+`quit` or the end of input. It ends with 1 if the last save failed. If the save on the ground fails,
+the last line is "This descent couldn't be saved.", and there's none about a best.
 
 The game won't start, and ends with 2, if the diary can't be read, has a malformed or repeated line,
 or has a line for this tree that the rules don't bear out.
@@ -118,6 +119,8 @@ Proved of the diary:
   fails, and changes nothing, just when such a line is in the way of an unfinished climb. With none
   in the way, a climb is kept just when it's unfinished and has a move or a hint. Keeping track of
   which lines are the game's own is only tested.
+- The game only gives a line about a best if its latest write to the diary worked. That this write
+  had the descent in it is only tested.
 
 Proved of practice:
 - A game that's started with `--from` never writes or creates a file, so it never changes a diary.

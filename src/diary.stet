@@ -70,7 +70,8 @@ fn beats(descent: Record, best: Record) -> Bool {
   if descent.aid == best.aid { descent.effort < best.effort } else { descent.aid == :unaided }
 }
 
-pub type Verdict = new_best(Record) | old_best(Record)
+// What became of a descent.
+pub type Verdict = new_best(Record) | old_best(Record) | unsaved
 
 // Which is the tree's best, once this descent has been made.
 pub fn Diary.judge(self, seed: u64, descent: Record) -> Verdict {

@@ -36,29 +36,31 @@ pub fn DiaryFile.retry(edit self, climb: Climb) {
 }
 
 fn DiaryFile.save(edit self, climb: Climb) -> Verdict? {
-  record = Record(climb)
-  @latest = record
-  line = climb_line(record, climb.is_down())
+  @latest = Record(climb)
+  line = climb_line(@latest, climb.is_down())
 
   // Other games wait from the read to the write, so nothing that they've saved is lost.
-  @last_save_failed = false
   var written: Diary? = none
   io.update(@path, contents => {
     @diary = Diary.parse(contents else [])
     var changed = copy @diary
-    changed.enter(@seed, record, climb.is_down(), [@opened_with, @last_saved])
+    changed.enter(@seed, @latest, climb.is_down(), [@opened_with, @last_saved])
+    bytes = changed.contents().into_bytes()
     written = changed
-    changed.contents().into_bytes()
+    bytes
   }) catch e {
     Log.line("sloth: couldn't save the diary: {e}")
     @last_save_failed = true
 
     // A write can fail after the new file is in place, and its line is then this game's own.
     if written is not none and line is some(tried) and @has_line(tried) { @last_saved = line }
+    return if climb.is_down() { :unsaved } else { none }
   }
 
-  verdict: Verdict? = if climb.is_down() { @diary.judge(@seed, record) } else { none }
-  if not @last_save_failed and written is some(saved) { (@diary, @last_saved) = (saved, line) }
+  verdict: Verdict? = if climb.is_down() { @diary.judge(@seed, @latest) } else { none }
+  @diary = written else panic("an update worked without calling its closure")
+  @last_saved = line
+  @last_save_failed = false
   verdict
 }
 

@@ -135,6 +135,7 @@ pub fn standing(verdict: Verdict) -> Text {
   match verdict {
     :new_best(best) => "New best: {best.effort}, {best.aid.name}."
     :old_best(best) => "Your best is still {best.effort}, {best.aid.name}."
+    :unsaved => "This descent couldn't be saved."
   }
 }
 
