@@ -557,6 +557,15 @@ test "practice won't start on a root, a missing branch or a dead end" with scena
   })
 }
 
+test "with no seed, --from d passes over a tree that has no way down from there" with scenarios {
+  set_time_limit(120s)
+  with_game(() => {
+    for seed in [59, 58] { Random.below.answer_next(seed) }
+    result = run_command("--from d")
+    expect result.exit_code == 0 and result == run_command("58 --from d")
+  })
+}
+
 test "a branch has to be one letter" with scenarios {
   with_game(() => {
     for given in ["=dd", "=d1", "=4", "=é", "="] {
