@@ -79,6 +79,20 @@ fn main() -> u8 {
 
 // Fails if the diary is unreadable or damaged, or the branch won't do, and then prints nothing.
 fn start(options: Options) -> Game {
+  // From branches a to j, practice is only ever refused on a tree that the player chose.
+  claim if fails NoStart { branch: 'a'..='j', .. } {
+    options.seed is not none or Diary.latest_seed returned some(_)
+  }
+
+  // A tree that's chosen by a seed or by the diary is never swapped.
+  claim before Puzzle.from_seed(grown) {
+    if options.seed is some(given) {
+      grown == given
+    } else {
+      every Diary.latest_seed returned latest { latest is none or latest == grown }
+    }
+  }
+
   path = options.diary?.path()
   diary = if path is some(named) { diary_file.load(named) } else { Diary() }
   seed = options.seed else diary.latest_seed() else u64(Random.below(random_seeds))
