@@ -1,9 +1,8 @@
 # Notes
 
 ## Open questions about the spec
-- What if there's no way down from holds 1 to 4 of the branch that `--from` names? That's so of
-  about three branches in ten, such as c on tree 7. There would be no par, and no hint that gets
-  down, so by rules 3 and 6 the game won't start. It says why, and ends with 2.
+- Does the line that a game opened with stay its own once it has saved another? It's read as yes.
+  So if a second window undoes back to that very line, the first window's next save replaces it.
 
 ## Rules that must always hold
 1. The limbs that are holding on carry exactly my whole weight, and a limb that has let go carries
@@ -64,10 +63,8 @@
   the next change replaces it.
 - A save checks only form. If this tree's best is edited during play, it's taken at its word, and
   the tree's next start checks it. An edited climb counts as changed elsewhere.
-- The line that a game opened with stays its own to replace, even after it has saved others.
 - A save can fail after its file is in place. If the game then reads its line back, that's the line
   that it last saved, though the save still counts as failed.
 - Practice checks this tree's lines against the descent from the top, before it looks for the
   branch. Its `diary` lists the file as it was at the start.
-- `--from` never changes which tree is chosen. If a random tree can't be started from that branch,
-  the game ends with 2, and names the tree.
+- The diary's lines for a random tree that's passed over are checked only for form.

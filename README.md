@@ -77,6 +77,10 @@ The game says why and ends with 2 if it's given a root, a letter that the tree d
 anything but one letter. It does the same if there's no way down from those four holds, as with
 branch c of tree 7. About three branches in ten are like that.
 
+A tree that's chosen by a seed or by the diary is never swapped. With a random tree and a letter
+from a to j, the game keeps picking until it has a tree that can be started from that branch, which
+may take a few seconds. For any other letter it tries just one tree.
+
 ## What's proved, and what isn't
 
 Proved of the climb:
@@ -128,6 +132,8 @@ Proved of practice:
 - If a branch has holds 1 to 4 in order from the trunk, the limbs take them from the left as left
   hand, left foot, right foot and right hand. Such a branch is only turned down if it's a root, or
   the sloth can't hang there or get down.
+- From branches a to j, practice is never refused on a random tree. That the picking comes to an end
+  is only tested. If a seed or the diary chooses a tree, no other is grown.
 
 Where the proofs stop. All of this is only tested:
 - What you type and see: reading a line as a command, the wording, the numbers and names as they're

@@ -95,14 +95,16 @@ fn start(options: Options) -> Game {
 
   path = options.diary?.path()
   diary = if path is some(named) { diary_file.load(named) } else { Diary() }
-  seed = options.seed else diary.latest_seed() else u64(Random.below(random_seeds))
-  puzzle = Puzzle.from_seed(seed)
+  branch = options.from.map(typed => typed[0].lower_ascii())
+  (seed, puzzle) = match options.seed else diary.latest_seed() {
+    some(chosen) => (chosen, Puzzle.from_seed(chosen))
+    none => random_tree(branch)
+  }
 
   // This checks the tree's lines, so practice needs it too.
   resumed = diary.resume(seed, puzzle)
 
-  if options.from is some(typed) {
-    letter = typed[0].lower_ascii()
+  if branch is some(letter) {
     climb = Climb(Puzzle.from_branch(puzzle.tree, letter) catch obstacle {
       fail NoStart { seed, branch: Char(letter), obstacle }
     })
@@ -121,6 +123,24 @@ fn start(options: Options) -> Game {
   }
 
   Game { climb, book }
+}
+
+// Passes over trees that can't be started from the branch, if it's a to j. A third or more of trees
+// will do for each of those, but hardly any has a later branch, so a search might never end.
+fn random_tree(branch: u8?) -> (u64, Puzzle) {
+  claim if branch is some(letter) and letter is 'a'..='j' {
+    Puzzle.from_branch(result.1.tree, letter) succeeds
+  }
+
+  loop {
+    seed = u64(Random.below(random_seeds))
+    puzzle = Puzzle.from_seed(seed)
+    if branch is some(letter) and letter is 'a'..='j' {
+      _ = Puzzle.from_branch(puzzle.tree, letter) catch _ { continue }
+    }
+
+    return (seed, puzzle)
+  }
 }
 
 fn greet(seed: u64, remark: Str?, climb: Climb) {
