@@ -123,6 +123,39 @@ test "a damaged or unreadable diary ends the game before it prints anything" wit
   })
 }
 
+test "a leading zero in another tree's hold is malformed" with scenarios {
+  with_game(() => {
+    (arguments, contents, line) = each(
+      ("58", "7 climb unaided 14 455 rh c02\n", "line 1"),
+      ("7 --from f", "{on_seven}5 best unaided 285 285 {direct} rh r02\n", "line 2"),
+    )
+
+    write_file("d", contents)
+    result = run_command("{arguments} --diary d", input: "diary\nrh a5\n")
+    expect result.exit_code == 2 and result.stdout == "" and result.stderr.contains(line)
+    expect read_file("d") == contents
+  })
+}
+
+test "holds such as c0 and c10 are only refused when their own tree starts" with scenarios {
+  set_time_limit(120s)
+  with_game(() => {
+    others = "7 climb unaided 14 455 rh c0\n10 climb unaided 31 431 lh c4 lf c10\n"
+    write_file("d", others)
+    expect run_command("58 --diary d", input: "rh a5\nrf a6\nquit\n").exit_code == 0
+    expect read_file("d") == "{others}58 climb unaided 31 394 rh a5 rf a6\n"
+    expect listed(run_command("--diary d", input: "undo\ndiary\nrestart\n")) == [
+      "Tree 7: 14 so far, par 455, unaided.",
+      "Tree 10: 31 so far, par 431, unaided.",
+      "Tree 58: 16 so far, par 394, unaided.",
+    ]
+
+    expect read_file("d") == others
+    stderr = "sloth: can't use the diary: line 1: it names a hold that the tree doesn't have\n"
+    expect run_command("7 --diary d") == CommandResult { exit_code: 2, stderr }
+  })
+}
+
 test "a game whose last save failed plays on, and ends with 1" with scenarios {
   set_time_limit(120s)
   with_game(() => {
@@ -188,7 +221,7 @@ test "a diary that's damaged during play is left alone, and the next change trie
     with scenarios {
   with_game(() => {
     game = open_game("58 --diary diary.txt")
-    damaged = on_ten + each("oops\n", on_ten)
+    damaged = on_ten + each("oops\n", on_ten, "7 climb unaided 14 455 rh c02\n")
     write_file("diary.txt", damaged)
     _ = ask(game, "rh a5")
     expect read_file("diary.txt") == damaged and game.stderr().contains("line 2")
