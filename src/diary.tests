@@ -56,6 +56,33 @@ test "what's written reads back" (lines: List<(Heading, Aid, Size, Size, List<(L
   expect Diary.parse(diary.contents()).records.entry_list() == diary.records.entry_list()
 }
 
+// Ways to begin a number that people and other programs take to mean the same.
+table Padding | prefix: Str {
+  zero        | "0"
+  zeros       | "00"
+  plus        | "+"
+  space       | " "
+}
+
+test "each number in a line has just one spelling" (
+  seed: u64,
+  effort: Size,
+  par: Size,
+  holds: List<u64>,
+  padding: Padding,
+) {
+  // Each number, with what comes before it.
+  var numbers: List<(Str, u64)> = [("", seed), (" best hinted ", u64(effort)), (" ", u64(par))]
+  for hold in holds { numbers.push((" rh c", hold)) }
+  plain = numbers.map(((lead, number)) => "{lead}{number}")
+  expect Diary.parse(plain.join("")).records.size == 1
+
+  for at, (lead, number) in numbers {
+    line = plain[..at].join("") + "{lead}{padding.prefix}{number}" + plain[at + 1..].join("")
+    expect Diary.parse(line) fails Damage { line: 1, fault: :malformed }
+  }
+}
+
 test "a diary with one byte changed is either malformed, or written back as it is" {
   for at in 0..seven.size - 1 {
     for byte in 0..256 {
