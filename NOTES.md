@@ -58,7 +58,7 @@
   set. Unaided beats hinted, then less effort wins, and a tie keeps the old one.
 - A diary's line has to be spelled as the game writes it, so that saving can't alter it. A blank
   line, a capital, a leading zero or a CR LF ending is malformed. A hold is a letter and a number,
-  and the last line needn't end in a newline.
+  so `c0` and `c10` are well formed, and `c02` isn't. The last line needn't end in a newline.
 - A hand-written line for an unaided climb with no moves isn't damage. It resumes at the top, and
   the next change replaces it.
 - A save checks only form. If this tree's best is edited during play, it's taken at its word, and

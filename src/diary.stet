@@ -208,6 +208,9 @@ fn parse_grip(words: [Str]) -> Grip? {
   [limb, hold] = words else return none
   [letter, _, ..] = hold.bytes else return none
   if letter is not 'a'..='z' or not hold.bytes[1..].all(byte => byte.is_digit()) { return none }
+
+  // A hold is kept as text, so writing the line back wouldn't show a leading zero.
+  if hold.bytes is [_, '0', _, ..] { return none }
   Grip { limb: try limb_coded(limb), hold }
 }
 
