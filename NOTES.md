@@ -63,8 +63,8 @@
   the next change replaces it.
 - A save checks only form. If this tree's best is edited during play, it's taken at its word, and
   the tree's next start checks it. An edited climb counts as changed elsewhere.
-- A save can fail after its file is in place. If the game then reads its line back, that's the line
-  that it last saved, though the save still counts as failed.
+- A save can fail after its file is in place. If the game can read back a line that this added,
+  that's the line that it last saved, though the save still counts as failed.
 - Practice checks this tree's lines against the descent from the top, before it looks for the
   branch. Its `diary` lists the file as it was at the start.
 - The diary's lines for a random tree that's passed over are checked only for form.

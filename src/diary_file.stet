@@ -52,8 +52,9 @@ fn DiaryFile.save(edit self, climb: Climb) -> Verdict? {
     Log.line("sloth: couldn't save the diary: {e}")
     @last_save_failed = true
 
-    // A write can fail after the new file is in place, and its line is then this game's own.
-    if written is not none and line is some(tried) and @has_line(tried) { @last_saved = line }
+    // A write can fail after the new file is in place, and a line that it added is this game's own.
+    is_adding = written is not none and line != @diary.climb_on(@seed)
+    if is_adding and line is some(added) and @has_line(added) { @last_saved = line }
     return if climb.is_down() { :unsaved } else { none }
   }
 

@@ -98,9 +98,8 @@ test "a save sets the climb line just when the file's is missing or the game's o
     is_own = found is none or [window.opened_with, window.last_saved, line].has(found)
     if is_own {
       expect left == line or (window.file.last_save_failed and left == found)
-      if not window.file.last_save_failed or (left is not none and left == line) {
-        window.last_saved = line
-      }
+      was_added = left is not none and left != found
+      if was_added or not window.file.last_save_failed { window.last_saved = line }
     } else {
       expect left == found
     }
@@ -136,4 +135,38 @@ test "a save that fails at any point doesn't keep the next from working" {
   }
 
   expect not window.file.last_save_failed and line_in_file("climb") == line_for(window.climb)
+}
+
+fn advance_and_save(edit window: Window) {
+  advance(edit window.climb)
+  _ = window.file.keep(window.climb)
+}
+
+test "another game's line becomes this one's by saving the same, and not by failing to" {
+  var first = open_window(small_climb()), second = open_window(small_climb())
+  advance_and_save(edit first)
+  fail_after(each(0..8))
+  advance_and_save(edit second)
+  has_failed = second.file.last_save_failed
+
+  fail_after(none)
+  advance_and_save(edit second)
+  expect second.file.last_save_failed == has_failed
+  expect line_in_file("climb") == line_for(if has_failed { first.climb } else { second.climb })
+}
+
+test "the line that a game opened with stays its own, but of those it saved, only the last" {
+  Fs.files["d"] = copy "1 climb hinted 0 63\n".bytes
+  var window = open_window(small_climb()), earlier = List<List<u8>>()
+  for _ in 0..2 {
+    earlier.push(Fs.files["d"])
+    advance_and_save(edit window)
+  }
+
+  // Another game goes back to one of those lines.
+  (at, is_own) = each((0, true), (1, false))
+  Fs.files["d"] = earlier[at]
+  advance_and_save(edit window)
+  expect window.file.last_save_failed == not is_own
+  expect (Fs.files["d"] == earlier[at]) == not is_own
 }
