@@ -17,3 +17,9 @@ status=0
 "$PROGRAM" 0 < . > out 2> errors || status=$?
 test "$status" = 2
 grep -q '^sloth: ' errors
+
+# With no seed, even the rarest branch that has to start does, and its seed gives the same game.
+"$PROGRAM" --from J < /dev/null > out 2> errors
+test ! -s errors
+seed=$(sed -n '1s/.*(tree \(.*\))$/\1/p' out)
+"$PROGRAM" "$seed" --from j < /dev/null | cmp - out
