@@ -119,10 +119,10 @@ Proved of the diary:
   checked only for form, as are edits made during play, so `diary` can list a best that's false.
 - Entering a climb never loses or worsens a best, and leaves other trees' entries as they were, in
   the same order. A descent becomes the best just when there's none or it's better.
-- Given the lines that are a game's own, entering its climb never replaces or removes any other. It
-  fails, and changes nothing, just when such a line is in the way of an unfinished climb. With none
-  in the way, a climb is kept just when it's unfinished and has a move or a hint. Keeping track of
-  which lines are the game's own is only tested.
+- Entering a climb never replaces or removes a climb line that isn't the game's own. It fails, and
+  changes nothing, just when such a line is in the way of an unfinished climb. With none in the way,
+  a climb is kept just when it's unfinished and has a move or a hint. Keeping track of which lines
+  are the game's own is only tested.
 - The game only gives a line about a best if its latest write to the diary worked. That this write
   had the descent in it is only tested.
 
@@ -132,8 +132,8 @@ Proved of practice:
 - If a branch has holds 1 to 4 in order from the trunk, the limbs take them from the left as left
   hand, left foot, right foot and right hand. Such a branch is only turned down if it's a root, or
   the sloth can't hang there or get down.
-- From branches a to j, practice is never refused on a random tree. That the picking comes to an end
-  is only tested. If a seed or the diary chooses a tree, no other is grown.
+- With a random tree, a branch from a to j is never turned down. That the picking comes to an end is
+  only tested. If a seed or the diary chooses a tree, no other is grown.
 
 Where the proofs stop. All of this is only tested:
 - What you type and see: reading a line as a command, the wording, the numbers and names as they're
@@ -143,8 +143,9 @@ Where the proofs stop. All of this is only tested:
   resumes the diary's last climb. Practice checks and lists the diary, resumes nothing, and gives
   the right reason if it can't start.
 - The diary's file, since its rules are proved of a diary in memory. That means reading and writing
-  its lines, putting a changed line last, and saving the right diary at the right time. The tests
-  include kills, power cuts and a second game in the middle of a save, and damage during play.
+  its lines, putting a changed line last, saving the right diary at the right time, and trying again
+  when you stop. The tests include kills, power cuts and a second game in the middle of a save,
+  three games on one tree with a failing disk, and damage during play.
 - That growing a tree and searching it come to an end, soon and without a crash.
 - That a seed keeps its tree, its start and its par. test/seeds.stet pins 14 seeds.
 - The shape of a grown tree: only the roots are at ground level, no branch sags to it, and each
