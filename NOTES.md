@@ -1,9 +1,5 @@
 # Notes
 
-## Open questions about the spec
-- Does the line that a game opened with stay its own once it has saved another? It's read as yes.
-  So if a second window undoes back to that very line, the first window's next save replaces it.
-
 ## Rules that must always hold
 1. The limbs that are holding on carry exactly my whole weight, and a limb that has let go carries
    none of it.
@@ -14,21 +10,18 @@
 6. If I follow the hints, I get to the ground.
 7. A resumed climb is exactly the one that I left: the same grips, effort and hint mark, and each
    undo does what it would have done had I never stopped.
-8. Playing never loses or worsens a best, or alters another tree's lines, even if a game is killed
-   or two run at once.
+8. Playing never loses or worsens a best, alters another tree's lines, or replaces or removes a
+   climb that the game didn't open with or make itself, even if a game is killed or two run at once.
 9. No diary, however it's edited, puts the sloth anywhere that allowed moves wouldn't, or for less
    effort than they cost.
 10. A malformed diary is never written over, even if it became so during play.
 11. Practice never changes my diary.
-12. Without `--from`, every seed gives the same tree, start and par as before, and my old diaries
-    still open.
-13. A game never replaces or removes an unfinished climb that it didn't open with or make itself.
-14. If the game says "New best", that descent was saved in my diary.
+12. A seed keeps its tree, its start and its par in every release, and my old diaries still open.
+13. If the game says "New best", that descent was saved in my diary.
 
 ## Other rules
-- The sloth is down when any claw grips one of the roots on the ground.
+### The climb
 - A move is checked on three claws, once one has let go, and again on four.
-- Each turn lists the grips that are allowed, and `hint` names the best one.
 - The sloth weighs 6,000 g. A claw carries more the higher it is, and the nearer the middle, both
   measured on the unbent tree. Up to 3 g left over from rounding go to the hardest-working claw, so
   claws that are placed alike may differ by that much.
@@ -42,29 +35,34 @@
   after two moves, as with `rh b1` and `rf b2` on tree 15, and the game then says to undo.
 - Nothing in the picture hides a claw, a hold, a branch's letter or the face. Where there's no room,
   the face, or the lower branch's label, moves to a nearby row or up to two columns aside.
-- A seed is a whole number from 0 to 2^64 - 1, and always grows the same tree.
-- Commands ignore case. The game ends with code 0 on the ground, at `quit` or when its input ends,
-  with 2 for a bad seed or branch or input that can't be read, and with 141 if its reader goes away.
-  If its output can't be written, it plays on, and ends with 101.
-- With a diary, the game ends with 1 in place of 0 if its last save failed, and with 2 if the diary
-  is damaged at the start. The first line with a fault of form is named, or else the first of this
+
+### Starting and stopping
+- A seed is a whole number from 0 to 2^64 - 1. Commands ignore case.
+- The game ends with code 0 on the ground, at `quit` or when its input ends, with 2 for a bad seed
+  or input that can't be read, and with 141 if its reader goes away. If its output can't be written,
+  it plays on, and ends with 101.
+- Of a damaged diary, the game names the first line with a fault of form, or else the first of this
   tree's that the rules don't bear out.
-- Any `hint` makes the climb hinted. Restart clears that, and undo doesn't.
+- Practice checks this tree's lines against the descent from the top, before it looks for the
+  branch. Its `diary` lists the file as it was at the start.
+
+### The diary
+- A line has to be spelled as the game writes it, so that saving can't alter it. A blank line, a
+  capital, a leading zero, a CR LF ending or a byte-order mark is malformed. A hold is a letter and
+  a number, so `c0` and `c10` are well formed, and `c02` isn't. The last line needn't end in a
+  newline.
+- A hand-written line for an unaided climb with no moves isn't damage. It resumes at the top, and
+  the next change replaces it.
+- A tree's lines are only checked against the rules when a game starts on that tree, which a random
+  tree that's passed over doesn't count as. Otherwise they're checked for form alone. So a best
+  that's edited during play is taken at its word, and an edited climb counts as changed elsewhere.
+- A descent is compared with the best that's in the file on arrival, which another game may have
+  set. A tie keeps the old one.
+- The line that a game opened with stays its own after it has saved others. So if a second window
+  undoes back to that very line, the first window's next save replaces it.
 - Only a change to the moves or the hint mark is saved. So a second hint or a refused move neither
   moves a line to the end nor retries a failed save.
 - A failed save isn't tried again on the ground, or when a signal, unreadable input or a reader
   that has gone away ends the game.
-- A descent is compared with the best that's in the file on arrival, which another game may have
-  set. Unaided beats hinted, then less effort wins, and a tie keeps the old one.
-- A diary's line has to be spelled as the game writes it, so that saving can't alter it. A blank
-  line, a capital, a leading zero or a CR LF ending is malformed. A hold is a letter and a number,
-  so `c0` and `c10` are well formed, and `c02` isn't. The last line needn't end in a newline.
-- A hand-written line for an unaided climb with no moves isn't damage. It resumes at the top, and
-  the next change replaces it.
-- A save checks only form. If this tree's best is edited during play, it's taken at its word, and
-  the tree's next start checks it. An edited climb counts as changed elsewhere.
 - A save can fail after its file is in place. If the game can read back a line that this added,
   that's the line that it last saved, though the save still counts as failed.
-- Practice checks this tree's lines against the descent from the top, before it looks for the
-  branch. Its `diary` lists the file as it was at the start.
-- The diary's lines for a random tree that's passed over are checked only for form.
