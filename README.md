@@ -49,13 +49,15 @@ and one `best` line:
     7 climb unaided 14 455 rh c2
 
 That's the seed, the kind, `unaided` or `hinted`, the effort, par and the moves. A hint marks a climb
-until you restart. An unaided descent beats a hinted one, and then less effort wins.
+until you restart. An unaided descent beats a hinted one, and then less effort wins. `restart` erases
+the saved climb without asking, and `undo` can't bring it back.
 
 Games that run at once may share a diary. A game replaces or removes its tree's climb line only if
 that's the line that it opened with, last saved, or is now saving. If the file has a different one,
 the save fails, and the game says that this tree's climb was changed elsewhere. On the ground, the
 descent is still compared with the best and kept if it's better. The other climb then stays, and the
-save has worked.
+save has worked. A game that's suspended in the middle of a save holds up the others' saves until it
+goes on or ends.
 
 If a save fails, the game says so, plays on and tries again at the next change, or else once more at
 `quit` or the end of input. It ends with 1 if the last save failed. If the save on the ground fails,
@@ -72,6 +74,7 @@ back no further.
 
 Practice stays out of the diary, even with `--from a`: nothing is resumed, saved or compared with a
 best. The diary is still checked for damage, chooses the tree if there's no seed, and can be listed.
+A hint in practice doesn't mark your real climb of that tree.
 
 The game says why and ends with 2 if it's given a root, a letter that the tree doesn't have, or
 anything but one letter. It does the same if there's no way down from those four holds, as with
