@@ -652,7 +652,7 @@ test "a tree that's chosen by the diary or a seed is refused, and not swapped" w
 
 test "a branch has to be one letter" with scenarios {
   with_game(() => {
-    for given in ["=dd", "=d1", "=4", "=é", "="] {
+    for given in [" dd", "=dd", "=d1", "=4", "=é", "="] {
       result = run_command("58 --from{given}")
       expect result.exit_code == 2 and result.stdout == "" and result.stderr.contains("one letter")
     }
@@ -667,5 +667,133 @@ test "practice checks the diary for damage, as a descent from the top does" with
       result = run_command("7 --from f --diary diary.txt", input: "quit\n")
       expect result.exit_code == 2 and result.stdout == "" and result.stderr.contains("line 2")
     }
+  })
+}
+
+// What the game said after its welcome, without the pictures, the limbs' lines and the usual
+// prompt.
+fn said(result: CommandResult) -> List<Str> {
+  result.stdout.lines()[3..].filter(line => {
+    is_drawn = line.starts_with(" ") or line.contains("|#|") or line.contains("/###\\")
+    not is_drawn and not line.contains(" g  ") and not line.starts_with("Next grip?")
+  })
+}
+
+test "each line gets its answer, in either case and by a command's short name" with scenarios {
+  with_game(() => {
+    result = run_command("58", input: "rh\nlh a2\nlh z9\njump\nRH A5\n\nu\nu\n?\nq\n")
+    answers = """
+      Effort 0 after 0 moves. Par is 394.
+      Suppose that your right hand lets go.
+      The tip of branch a sinks 5 cm.
+      It can grip a5, for 16 effort.
+      No: your right foot is already on a2.
+      There's no such hold. Give a branch's letter and a number, like a2.
+      That isn't a command. Try help.
+      Effort 16 after 1 move. Par is 394.
+      Your right hand closes on a5, for 16 effort.
+      The tip of branch a sinks 13 cm.
+      Effort 16 after 1 move. Par is 394.
+      Effort 0 after 0 moves. Par is 394.
+      There's no move to undo.
+      {wording.help}
+      It can wait another day.
+      """
+
+    expect result.exit_code == 0 and said(result) == answers.lines()
+  })
+}
+
+test "a sloth that's stuck is told to undo, and then gets a grip for a hint" with scenarios {
+  with_game(() => {
+    result = run_command("15", input: "rh b1\nrf b2\nh\nundo\nhint\n")
+    expect result.exit_code == 0
+    expect said(result) == [
+      "Effort 0 after 0 moves. Par is 370.",
+      "Effort 18 after 1 move. Par is 370.",
+      "Your right hand closes on b1, for 18 effort.",
+      "The tip of branch a springs up 7 cm.",
+      "Effort 36 after 2 moves. Par is 370.",
+      "Your right foot closes on b2, for 18 effort.",
+      "The tip of branch a springs up 3 cm.",
+      "The tip of branch b sinks 1 cm.",
+      "No limb can move. Type undo, restart or quit.",
+      "There's no way down from here. Undo 1 move.",
+      "No limb can move. Type undo, restart or quit.",
+      "Effort 18 after 1 move. Par is 370.",
+      "Try rh a4.",
+    ]
+  })
+}
+
+test "a resumed climb saves an undo and a new move, and none that's refused" with scenarios {
+  with_game(() => {
+    write_file("diary.txt", "58 climb unaided 64 394 rh a5 lh a6 lf a4 rf a7 lh d6\n")
+    result = run_command("58 --diary diary.txt", input: "rh d4\nundo\nrh d5\nlh\nlh a1\ndiary\n")
+    expect result.exit_code == 0
+    expect said(result) == [
+      "You wake where you left off.",
+      "Effort 64 after 5 moves. Par is 394.",
+      "No: settling onto d4 would stretch your left foot to 73 cm, past its 70.",
+      "Effort 52 after 4 moves. Par is 394.",
+      "Effort 65 after 5 moves. Par is 394.",
+      "Your right hand closes on d5, for 13 effort.",
+      "The tip of branch a springs up 2 cm.",
+      "Letting go would stretch your left foot to 71 cm, past its 70.",
+      "No: letting go would stretch your left foot to 71 cm, past its 70.",
+      "Tree 58: 65 so far, par 394, unaided.",
+    ]
+
+    expect read_file("diary.txt") == "58 climb unaided 65 394 rh a5 lh a6 lf a4 rf a7 rh d5\n"
+  })
+}
+
+test "a descent that ties with the best leaves just that best" with scenarios {
+  with_game(() => {
+    write_file("diary.txt", down_at_par + nearly_down)
+    result = run_command("--diary diary.txt", input: "diary\nrh s3\nhelp\n")
+    expect result.exit_code == 0
+    expect said(result) == [
+      "You wake where you left off.",
+      "Effort 379 after 24 moves. Par is 394.",
+      "Tree 58: best 394, par 394, unaided.",
+      "Tree 58: 379 so far, par 394, unaided.",
+      "Effort 394 after 25 moves. Par is 394.",
+      "Your right hand closes on s3, for 15 effort.",
+      "The ground! You do what you came for. No sloth could have done less.",
+      "Your best is still 394, unaided.",
+    ]
+
+    expect read_file("diary.txt") == down_at_par
+  })
+}
+
+test "a hand-written line with no moves or newline resumes at the top" with scenarios {
+  with_game(() => {
+    write_file("diary.txt", "58 climb unaided 0 394")
+    result = run_command("--diary diary.txt", input: "diary\nundo\nrh a5\ndiary\n")
+    expect result.exit_code == 0
+    expect said(result) == [
+      "You wake where you left off.",
+      "Effort 0 after 0 moves. Par is 394.",
+      "Tree 58: 0 so far, par 394, unaided.",
+      "There's no move to undo.",
+      "Effort 16 after 1 move. Par is 394.",
+      "Your right hand closes on a5, for 16 effort.",
+      "The tip of branch a sinks 13 cm.",
+      "Tree 58: 16 so far, par 394, unaided.",
+    ]
+
+    expect read_file("diary.txt") == "58 climb unaided 16 394 rh a5\n"
+  })
+}
+
+test "a repeated line for another tree keeps the game from starting" with scenarios {
+  with_game(() => {
+    contents = "{on_seven}7 best hinted 1 1 lh r1\n7 climb hinted 0 455\n"
+    write_file("diary.txt", contents)
+    result = run_command("58 --diary diary.txt", input: "quit\n")
+    expect result.exit_code == 2 and result.stdout == "" and result.stderr.contains("line 3")
+    expect read_file("diary.txt") == contents
   })
 }
