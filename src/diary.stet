@@ -35,8 +35,21 @@ spec fn is_borne_out(record: Record, puzzle: Puzzle, kind: Kind) -> Bool {
   any climb: Climb { bears_out(climb, record, puzzle, kind) }
 }
 
-// Checks both of this tree's lines against the rules, and returns its unfinished climb if it has
-// one. Fails with Damage.
+spec fn Diary.is_true_of(self, seed: u64, puzzle: Puzzle) -> Bool {
+  every heading, record in @records {
+    heading.seed != seed or is_borne_out(record, puzzle, heading.kind)
+  }
+}
+
+// Fails with Damage unless the rules bear out both of this tree's lines.
+pub fn Diary.check(self, seed: u64, puzzle: Puzzle) {
+  claim succeeds == @is_true_of(seed, puzzle)
+
+  // A line can only be checked by replaying it, which is all that resuming does.
+  _ = @resume(seed, puzzle)
+}
+
+// Returns this tree's unfinished climb, if it has one. Fails as `check` does.
 pub fn Diary.resume(self, seed: u64, puzzle: Puzzle) -> Climb? {
   spec saved = @records.get(Heading { seed, kind: :climb })
   claim if succeeds { (result is none) == (saved is none) }
@@ -44,9 +57,7 @@ pub fn Diary.resume(self, seed: u64, puzzle: Puzzle) -> Climb? {
     bears_out(climb, record, puzzle, :climb)
   }
 
-  claim succeeds == every heading, record in @records {
-    heading.seed != seed or is_borne_out(record, puzzle, heading.kind)
-  }
+  claim succeeds == @is_true_of(seed, puzzle)
 
   var resumed: Climb? = none
   for at, heading in @records.keys() {

@@ -2,6 +2,7 @@
 import ./climb { Climb, Hint }
 import ./diary { Diary, Verdict }
 import ./moves { Move, Refusal, Strain }
+import ./opening { Opening }
 import ./picture
 import ./pose { Limb, Pose, weight }
 import ./tree { Tree }
@@ -12,6 +13,17 @@ pub fn welcome(seed: u64) -> Text {
     It's that day of the week. Get a claw to a root, r or s, one limb at a time.
     You weigh {weight.with_commas()} g, and branches bend: === is stiff, --- springy, ~~~ whippy.
     """
+}
+
+// All that's printed before the first prompt.
+pub fn greeting(opening: Opening) -> Text {
+  remark: Text = match opening.origin {
+    :top => ""
+    :saved_climb => "You wake where you left off.\n"
+    :practice(branch) => "You practice from branch {Char(branch)}.\n"
+  }
+
+  "{welcome(opening.seed)}\n{remark}{scene(opening.climb)}"
 }
 
 pub const help: Text = """
