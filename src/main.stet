@@ -4,7 +4,7 @@
 import cli
 import io
 import ./climb { Climb }
-import ./diary { Diary }
+import ./diary { Diary, Verdict }
 import ./diary_file { DiaryFile }
 import ./opening { NoStart, Opening }
 import ./session
@@ -38,9 +38,9 @@ claim before wording.standing(verdict) {
 
 type Game { climb: Climb, book: Book }
 
-fn Game.stop(edit self) {
-  if edit @book is :kept(file) { file.retry(@climb) }
-}
+fn Game.save_changes(edit self) -> Verdict? { @book.file()?.keep(@climb) }
+
+fn Game.retry_failed_save(edit self) { @book.file()?.retry(@climb) }
 
 // What a game has of a diary. Practice can list one, but has no file to save to.
 type Book = absent | read_only(Diary) | kept(DiaryFile)
@@ -59,6 +59,10 @@ fn Book.diary(self) -> read Diary? {
   }
 }
 
+fn Book.file(self) -> edit DiaryFile? {
+  if edit self is :kept(file) { file } else { none }
+}
+
 fn main() -> u8 {
   options = cli.read<Options>("sloth") catch e { return cli.report(e) }
   var game = start(options) catch e {
@@ -69,7 +73,7 @@ fn main() -> u8 {
   }
 
   play(edit game) catch e { return io.report(2, "sloth: {e}") }
-  if game.book is :kept(file) and file.last_save_failed { 1 } else { 0 }
+  if game.book.file()?.last_save_failed == true { 1 } else { 0 }
 }
 
 // Fails if the diary is unreadable or damaged, or the branch won't do, and then prints nothing.
@@ -87,10 +91,10 @@ fn play(edit game: Game) {
   var input = io.stdin()
   loop {
     Console.print(wording.prompt(game.climb))
-    line = input.read_line() else return game.stop()
+    line = input.read_line() else return game.retry_failed_save()
     reply = session.respond(edit game.climb, line.utf8_lossy(), game.book.diary())
-    verdict = if edit game.book is :kept(file) { file.keep(game.climb) } else { none }
-    if reply.is_last { game.stop() }
+    verdict = game.save_changes()
+    if reply.is_last { game.retry_failed_save() }
     Console.print(reply.text)
     if verdict is some(given) { Console.print(wording.standing(given)) }
     if reply.is_last { return }
