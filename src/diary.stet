@@ -85,7 +85,7 @@ fn beats(descent: Record, best: Record) -> Bool {
 pub type Verdict = new_best(Record) | old_best(Record) | unsaved
 
 // Which is the tree's best, once this descent has been made.
-pub fn Diary.judge(self, seed: u64, descent: Record) -> Verdict {
+fn Diary.judge(self, seed: u64, descent: Record) -> Verdict {
   claim if @records.get(Heading { seed, kind: :best }) is some(kept)
       and rank(kept) <= rank(descent) {
     result == :old_best(kept)
@@ -109,21 +109,30 @@ pub fn climb_line(record: Record, is_down: Bool) -> Record? {
   if is_down or is_blank { none } else { record }
 }
 
+// The climb lines that one game may replace or remove.
+pub data OwnLines { opened_with: Record?, last_saved: Record? = none }
+
+// The line that the game is now saving is its own too, whoever put it there.
+fn OwnLines.has(self, found: Record, now_saving: Record?) -> Bool {
+  found == @opened_with or found == @last_saved or found == now_saving
+}
+
 pub data ChangedElsewhere {}
 
 pub ChangedElsewhere is Shown {
   fn text(self) -> LogLine { "this tree's climb was changed elsewhere" }
 }
 
-// Brings this tree's lines up to date with a climb's record. `own` has the climb lines that this
-// game may replace or remove. Any other stays, and then only a descent can be entered: an
+// Brings this tree's lines up to date with a climb's record, and returns the verdict if it's a
+// descent. A climb line that isn't the game's own stays, and then only a descent can be entered: an
 // unfinished climb fails with ChangedElsewhere.
-pub fn Diary.enter(edit self, seed: u64, record: Record, is_down: Bool, own: [Record?]) {
+pub fn Diary.enter(edit self, seed: u64, record: Record, is_down: Bool, own: OwnLines) -> Verdict? {
   spec climb = Heading { seed, kind: :climb }
   spec best = Heading { seed, kind: :best }
   spec found = (old @records).get(climb)
   spec has_line = not is_down and (record.aid == :hinted or record.grips.size > 0)
-  spec is_foreign = found is not none and not own.has(found) and not (has_line and found == record)
+  spec is_anothers = found is not none and found != own.opened_with and found != own.last_saved
+  spec is_foreign = is_anothers and not (has_line and found == record)
   claim fails == (is_foreign and not is_down)
   claim if fails { identical(self, old self) }
   claim if not is_foreign {
@@ -131,7 +140,11 @@ pub fn Diary.enter(edit self, seed: u64, record: Record, is_down: Bool, own: [Re
   }
 
   // A climb that isn't this game's own is never replaced or removed.
-  claim if found is not none and not own.has(found) { @records.get(climb) == found }
+  claim if is_anothers { @records.get(climb) == found }
+
+  claim if succeeds {
+    if is_down { result == (old self).judge(seed, record) } else { result is none }
+  }
 
   claim if is_down and (old self).judge(seed, record) is :new_best(_) {
     @records.get(best) == record
@@ -146,16 +159,15 @@ pub fn Diary.enter(edit self, seed: u64, record: Record, is_down: Bool, own: [Re
 
   claim @other_trees(seed) == (old self).other_trees(seed)
 
-  (kept, line) = (@climb_on(seed), climb_line(record, is_down))
-  if kept is none or kept == line or own.has(kept) {
-    @set(Heading { seed, kind: :climb }, line)
-  } else if not is_down {
-    fail ChangedElsewhere {}
-  }
+  line = climb_line(record, is_down)
+  is_in_the_way = @climb_on(seed) is some(kept) and not own.has(kept, line)
+  if is_in_the_way and not is_down { fail ChangedElsewhere {} }
+  if not is_in_the_way { @set(Heading { seed, kind: :climb }, line) }
+  if not is_down { return none }
 
-  if is_down and @judge(seed, record) is :new_best(_) {
-    @set(Heading { seed, kind: :best }, record)
-  }
+  verdict = @judge(seed, record)
+  if verdict is :new_best(_) { @set(Heading { seed, kind: :best }, record) }
+  verdict
 }
 
 // A line that's added or changed goes last.

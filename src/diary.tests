@@ -142,7 +142,7 @@ test "a diary agrees with a plain list of lines" (entries: List<Entry>) {
     grips = List.filled(entry.moves, Grip { limb: :left_hand, hold: "a5" })
     record = Record { aid: entry.aid, effort: entry.effort, par: 9, grips }
     seed = u64(entry.seed)
-    diary.enter(seed, record, entry.is_down, [diary.climb_on(seed)])
+    _ = diary.enter(seed, record, entry.is_down, OwnLines { opened_with: diary.climb_on(seed) })
     enter_in_model(edit lines, entry)
     expect diary.contents() == lines.map(line => line + "\n").join("")
   }

@@ -1,7 +1,7 @@
 // Keeps one game's climb in a diary's file, which other games may be using too.
 import io
 import ./climb { Climb }
-import ./diary { Diary, Verdict, climb_line }
+import ./diary { Diary, OwnLines, Verdict, climb_line }
 import ./record { Record }
 
 // A missing file is an empty diary.
@@ -12,15 +12,15 @@ pub fn load(path: Path) -> Diary {
 pub type DiaryFile {
   path: Path,
   seed: u64,
-  latest: Record,        // The climb as of its last change, whether or not that could be saved.
-  opened_with: Record?,  // This and the next are the only climb lines that a save may replace.
-  last_saved: Record? = none,
+  latest: Record,  // The climb as of its last change, whether or not that could be saved.
+  own: OwnLines,
   pub readonly diary: Diary,  // As this game last read or saved it.
   pub readonly last_save_failed: Bool = false,
 }
 
 pub fn DiaryFile.new(take path: Path, take diary: Diary, seed: u64, climb: Climb) -> DiaryFile {
-  DiaryFile { path, seed, latest: Record(climb), opened_with: diary.climb_on(seed), diary }
+  own = OwnLines { opened_with: diary.climb_on(seed) }
+  DiaryFile { path, seed, latest: Record(climb), own, diary }
 }
 
 // Saves the climb if it has changed. Returns a verdict if that change reached the ground.
@@ -40,11 +40,11 @@ fn DiaryFile.save(edit self, climb: Climb) -> Verdict? {
   line = climb_line(@latest, climb.is_down())
 
   // Other games wait from the read to the write, so nothing that they've saved is lost.
-  var written: Diary? = none
+  var written: Diary? = none, verdict: Verdict? = none
   io.update(@path, contents => {
     @diary = Diary.parse(contents else [])
     var changed = copy @diary
-    changed.enter(@seed, @latest, climb.is_down(), [@opened_with, @last_saved])
+    verdict = changed.enter(@seed, @latest, climb.is_down(), @own)
     bytes = changed.contents().into_bytes()
     written = changed
     bytes
@@ -54,13 +54,12 @@ fn DiaryFile.save(edit self, climb: Climb) -> Verdict? {
 
     // A write can fail after the new file is in place, and a line that it added is this game's own.
     is_adding = written is not none and line != @diary.climb_on(@seed)
-    if is_adding and line is some(added) and @has_line(added) { @last_saved = line }
+    if is_adding and line is some(added) and @has_line(added) { @own.last_saved = line }
     return if climb.is_down() { :unsaved } else { none }
   }
 
-  verdict: Verdict? = if climb.is_down() { @diary.judge(@seed, @latest) } else { none }
   @diary = written else panic("an update worked without calling its closure")
-  @last_saved = line
+  @own.last_saved = line
   @last_save_failed = false
   verdict
 }
