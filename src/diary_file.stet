@@ -38,33 +38,48 @@ pub fn DiaryFile.retry(edit self, climb: Climb) {
 fn DiaryFile.save(edit self, climb: Climb) -> Verdict? {
   @latest = Record(climb)
   line = climb_line(@latest, climb.is_down())
+  attempt = @try_to_write(climb.is_down())
 
-  // Other games wait from the read to the write, so nothing that they've saved is lost.
-  var written: Diary? = none, verdict: Verdict? = none
-  io.update(@path, contents => {
-    @diary = Diary.parse(contents else [])
-    var changed = copy @diary
-    verdict = changed.enter(@seed, @latest, climb.is_down(), @own)
-    bytes = changed.contents().into_bytes()
-    written = changed
-    bytes
-  }) catch e {
-    Log.line("sloth: couldn't save the diary: {e}")
-    @last_save_failed = true
+  @last_save_failed = not attempt.has_worked
+  if attempt.has_worked or @was_added_anyway(line, attempt) { @own.last_saved = line }
+  last_seen = if attempt.has_worked { take attempt.draft } else { take attempt.found }
+  if take last_seen is some(diary) { @diary = diary }
 
-    // A write can fail after the new file is in place, and a line that it added is this game's own.
-    is_adding = written is not none and line != @diary.climb_on(@seed)
-    if is_adding and line is some(added) and @has_line(added) { @own.last_saved = line }
-    return if climb.is_down() { :unsaved } else { none }
-  }
-
-  @diary = written else panic("an update worked without calling its closure")
-  @own.last_saved = line
-  @last_save_failed = false
-  verdict
+  if not climb.is_down() { return none }
+  if attempt.has_worked { attempt.verdict } else { :unsaved }
 }
 
-// False if the file can't be read, so that a line in doubt is left alone.
-fn DiaryFile.has_line(self, line: Record) -> Bool {
-  (load(@path) catch _ { return false }).climb_on(@seed) == line
+// One try at a save. Each field is filled in as the try gets that far.
+data Attempt {
+  found: Diary? = none,      // The diary that was in the file.
+  verdict: Verdict? = none,  // How a descent compared with the best in that.
+  draft: Diary? = none,      // The diary to replace it with.
+  has_worked: Bool = false,
+}
+
+// Other games wait from the read to the write, so nothing that they've saved is lost.
+fn DiaryFile.try_to_write(self, is_down: Bool) -> Attempt {
+  var attempt = Attempt {}
+  io.update(@path, contents => {
+    var diary = Diary.parse(contents else [])
+    attempt.found = diary
+    attempt.verdict = diary.enter(@seed, @latest, is_down, @own)
+    text = diary.contents()
+    attempt.draft = diary
+    text.into_bytes()
+  }) catch e {
+    Log.line("sloth: couldn't save the diary: {e}")
+    return attempt
+  }
+
+  attempt.has_worked = true
+  attempt
+}
+
+// A write can fail after the new file is in place, and a line that it added is then this game's
+// own. If the file can't be read back, the line is in doubt, and is left alone.
+fn DiaryFile.was_added_anyway(self, line: Record?, failed: Attempt) -> Bool {
+  was_adding =
+    line is not none and failed.draft is not none and failed.found?.climb_on(@seed) != line
+  was_adding and (load(@path) catch _ { return false }).climb_on(@seed) == line
 }
