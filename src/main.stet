@@ -90,6 +90,8 @@ fn start(options: Options) -> Game {
 fn play(edit game: Game) {
   var input = io.stdin()
   loop {
+    invariant (game.book is :kept(_)) == ((old game).book is :kept(_))
+
     Console.print(wording.prompt(game.climb))
     line = input.read_line() else return game.retry_failed_save()
     reply = session.respond(edit game.climb, line.utf8_lossy(), game.book.diary())

@@ -23,6 +23,8 @@ fn random_seed() -> u64 { u64(Random.below(random_seeds)) }
 
 // Fails if the rules don't bear out the diary's lines for the tree, or the branch won't do.
 pub fn Opening.choose(seed: u64?, branch: u8?, diary: Diary) -> Opening {
+  claim if succeeds { (result.origin is :practice(_)) == (branch is not none) }
+
   // From branches a to j, practice is only ever refused on a tree that the player chose.
   claim if fails NoStart { branch: 'a'..='j', .. } {
     seed is not none or Diary.latest_seed returned some(_)
