@@ -24,7 +24,7 @@ data Window {
 }
 
 fn line_in_file(kind: Str) -> Text? {
-  contents = Fs.files.get("d") else return none
+  contents = Fs.files.get("diary.txt") else return none
   contents.utf8_lossy().lines().first_where(line => line.starts_with("1 {kind} "))
 }
 
@@ -39,9 +39,9 @@ fn line_for(climb: Climb) -> Text? {
 }
 
 fn open_window(top: Climb) -> Window {
-  diary = load("d")
+  diary = load("diary.txt")
   climb = diary.resume(1, top.puzzle) else top
-  file = DiaryFile("d", diary, 1, climb)
+  file = DiaryFile("diary.txt", diary, 1, climb)
   Window { climb, file, opened_with: line_in_file("climb"), last_saved: none, made: Set() }
 }
 
@@ -121,7 +121,7 @@ test "a best that the player is told of is the one in the file" (steps: List<Ste
 
     if window.verdict is some(:new_best(_)) { expect best == descent }
     if window.verdict is some(:new_best(told) | :old_best(told)) {
-      expect load("d").records.get(diary.Heading { seed: 1, kind: :best }) == told
+      expect load("diary.txt").records.get(diary.Heading { seed: 1, kind: :best }) == told
     }
   })
 }
@@ -156,17 +156,17 @@ test "another game's line becomes this one's by saving the same, and not by fail
 }
 
 test "the line that a game opened with stays its own, but of those it saved, only the last" {
-  Fs.files["d"] = copy "1 climb hinted 0 63\n".bytes
+  Fs.files["diary.txt"] = copy "1 climb hinted 0 63\n".bytes
   var window = open_window(small_climb()), earlier = List<List<u8>>()
   for _ in 0..2 {
-    earlier.push(Fs.files["d"])
+    earlier.push(Fs.files["diary.txt"])
     advance_and_save(edit window)
   }
 
   // Another game goes back to one of those lines.
   (at, is_own) = each((0, true), (1, false))
-  Fs.files["d"] = earlier[at]
+  Fs.files["diary.txt"] = earlier[at]
   advance_and_save(edit window)
   expect window.file.last_save_failed == not is_own
-  expect (Fs.files["d"] == earlier[at]) == not is_own
+  expect (Fs.files["diary.txt"] == earlier[at]) == not is_own
 }

@@ -1,11 +1,12 @@
 // These tests run the real main on a simulated machine.
-import server/scenarios {
-  CommandResult, HostProcess, read_file, run_command, start_command, write_file,
-}
 import sim
+import server/scenarios { CommandResult, read_file, run_command, start_command, write_file }
 import ./samples { climb_from, tree_seven }
-
-fn with_game(scene: fn()) { scenarios.run(main, autostart: false, scene) }
+import ./whole_games/diary_lines {
+  direct, down_at_par, hinted_best_on_five, nearly, nearly_down, on_seven, on_ten, roundabout,
+  unaided_best_on_five,
+}
+import ./whole_games/helpers { as_typed, ask, listed, open_game, said, screen, with_game }
 
 test "the game stops at quit, or at the end of its input" with scenarios {
   set_time_limit(120s)
@@ -44,18 +45,6 @@ test "a reader that goes away ends the game with 141" with scenarios {
   })
 }
 
-// Two ways down tree 5, each without its last move.
-const direct = "rh c2 rf c1 rh b1 lf b2 lh d1 rh d2 rf d3 lf d4 lh d5 rf d6 rh f4 rf f5 lf f3"
-  + " lh h5 rf h6 lf h4"
-
-const roundabout = "lh a5 lh c3 rh a1 rf c1 lh b1 lf b2 rh d1 lh d2 rf d3 lf d4 rh d5 rf d6 lh f4"
-  + " rf f5 lf f3 rh h5 rf h6 lf h4"
-
-const on_seven = "7 climb unaided 14 455 rh c2\n"
-const on_ten = "10 climb unaided 31 431 lh c4 lf c6\n"
-
-fn screen(climb: Climb) -> Text { "{wording.scene(climb)}\n{wording.prompt(climb)}\n" }
-
 test "a climb is saved, resumed, undone and restarted" with scenarios {
   set_time_limit(120s)
   with_game(() => {
@@ -79,12 +68,11 @@ test "a climb is saved, resumed, undone and restarted" with scenarios {
 test "an unaided descent beats a hinted one that took less effort" with scenarios {
   set_time_limit(120s)
   with_game(() => {
-    best = "5 best hinted 285 285 {direct} rh r2\n"
-    write_file("diary.txt", "{on_ten}5 climb unaided 291 285 {roundabout}\n{best}")
+    write_file("diary.txt", "{on_ten}5 climb unaided 291 285 {roundabout}\n{hinted_best_on_five}")
     result = run_command("5 --diary diary.txt", input: "lh r2\n")
     expect result.exit_code == 0
     expect result.stdout.ends_with("That's 31 over par.\nNew best: 316, unaided.\n")
-    expect read_file("diary.txt") == "{on_ten}5 best unaided 316 285 {roundabout} lh r2\n"
+    expect read_file("diary.txt") == on_ten + unaided_best_on_five
 
     next = run_command("--diary diary.txt").stdout
     expect next.starts_with("THE SLOTH GOES DOWN (tree 10)\n")
@@ -95,7 +83,7 @@ test "an unaided descent beats a hinted one that took less effort" with scenario
 test "a hint before the last move keeps a descent from beating an unaided one" with scenarios {
   set_time_limit(120s)
   with_game(() => {
-    kept = "5 best unaided 316 285 {roundabout} lh r2\n{on_seven}"
+    kept = unaided_best_on_five + on_seven
     write_file("diary.txt", "{kept}5 climb unaided 260 285 {direct}\n")
     result = run_command("--diary diary.txt", input: "hint\nrh r2\n")
     expect result.exit_code == 0
@@ -130,10 +118,10 @@ test "a leading zero in another tree's hold is malformed" with scenarios {
       ("7 --from f", "{on_seven}5 best unaided 285 285 {direct} rh r02\n", "line 2"),
     )
 
-    write_file("d", contents)
-    result = run_command("{arguments} --diary d", input: "diary\nrh a5\n")
+    write_file("diary.txt", contents)
+    result = run_command("{arguments} --diary diary.txt", input: "diary\nrh a5\n")
     expect result.exit_code == 2 and result.stdout == "" and result.stderr.contains(line)
-    expect read_file("d") == contents
+    expect read_file("diary.txt") == contents
   })
 }
 
@@ -141,18 +129,18 @@ test "holds such as c0 and c10 are only refused when their own tree starts" with
   set_time_limit(120s)
   with_game(() => {
     others = "7 climb unaided 14 455 rh c0\n10 climb unaided 31 431 lh c4 lf c10\n"
-    write_file("d", others)
-    expect run_command("58 --diary d", input: "rh a5\nrf a6\nquit\n").exit_code == 0
-    expect read_file("d") == "{others}58 climb unaided 31 394 rh a5 rf a6\n"
-    expect listed(run_command("--diary d", input: "undo\ndiary\nrestart\n")) == [
+    write_file("diary.txt", others)
+    expect run_command("58 --diary diary.txt", input: "rh a5\nrf a6\nquit\n").exit_code == 0
+    expect read_file("diary.txt") == "{others}58 climb unaided 31 394 rh a5 rf a6\n"
+    expect listed(run_command("--diary diary.txt", input: "undo\ndiary\nrestart\n")) == [
       "Tree 7: 14 so far, par 455, unaided.",
       "Tree 10: 31 so far, par 431, unaided.",
       "Tree 58: 16 so far, par 394, unaided.",
     ]
 
-    expect read_file("d") == others
+    expect read_file("diary.txt") == others
     stderr = "sloth: can't use the diary: line 1: it names a hold that the tree doesn't have\n"
-    expect run_command("7 --diary d") == CommandResult { exit_code: 2, stderr }
+    expect run_command("7 --diary diary.txt") == CommandResult { exit_code: 2, stderr }
   })
 }
 
@@ -164,11 +152,6 @@ test "a game whose last save failed plays on, and ends with 1" with scenarios {
     expect result.stderr.lines().all(line => line.starts_with("sloth: couldn't save the diary: "))
     expect result.stderr.lines().size == 2
   })
-}
-
-// What the command `diary` printed.
-fn listed(result: CommandResult) -> List<Str> {
-  result.stdout.lines().filter(line => line.starts_with("Tree ") or line.contains(" diary"))
 }
 
 test "diary lists what was last read or saved, and not what couldn't be saved" with scenarios {
@@ -183,28 +166,6 @@ test "diary lists what was last read or saved, and not what couldn't be saved" w
     expect listed(run_command("7", input: "diary\nquit\n"))
       == ["You have no diary. Start with --diary FILE to keep one."]
   })
-}
-
-// Trees 58 and 59 grow quickly, which suits tests that start many games. From here, `rh s3` gets
-// down tree 58 at par.
-const nearly = "rh a5 rf a6 lf a7 rh d5 lf d6 rf d4 lh f5 lf f3 rf f4 rh f2 lh h3 rf h2 lf f1 rf h1"
-  + " lh g1 rh g2 lf i1 rf i2 lh i3 lf i4 rh i5 rf i6 lh i7 lf i8"
-
-const nearly_down = "58 climb unaided 379 394 {nearly}\n"
-const down_at_par = "58 best unaided 394 394 {nearly} rh s3\n"
-
-fn open_game(arguments: Str) -> HostProcess {
-  game = start_command(arguments)
-  expect scenarios.becomes_true(1m, () => game.stdout().contains("Next grip?"))
-  game
-}
-
-// Types a line, and returns the reply as soon as it's printed.
-fn ask(game: HostProcess, line: Str) -> Text {
-  seen = game.stdout().size
-  game.type_text("{line}\n")
-  expect scenarios.becomes_true(1m, () => game.stdout().size > seen)
-  game.stdout()[seen..]
 }
 
 test "a change is saved before its reply is printed, even on a slow disk" with scenarios {
@@ -238,12 +199,12 @@ test "a diary that's damaged during play is left alone, and the next change trie
 
 test "quit saves a climb whose folder was made too late" with scenarios {
   with_game(() => {
-    game = open_game("58 --diary later/d")
+    game = open_game("58 --diary later/diary.txt")
     for line in as_typed(nearly).lines()[..5] { _ = ask(game, line) }
     write_file("later/other", "")
     expect ask(game, "quit") == "It can wait another day.\n"
     expect game.wait_for_exit(1m) == 0 and game.stderr().lines().size == 5
-    expect read_file("later/d") == "58 climb unaided 72 394 rh a5 rf a6 lf a7 rh d5 lf d6\n"
+    expect read_file("later/diary.txt") == "58 climb unaided 72 394 rh a5 rf a6 lf a7 rh d5 lf d6\n"
   })
 }
 
@@ -259,8 +220,9 @@ table Typed | line: Str {
 type Trouble = denied | damaged | other_climb
 
 fn make_trouble(trouble: Trouble?) {
-  scenarios.main_host().edit_disk(disk => disk.denied = if trouble == :denied { ["d"] } else { [] })
-  write_file("d", match trouble {
+  scenarios.main_host()
+    .edit_disk(disk => disk.denied = if trouble == :denied { ["diary.txt"] } else { [] })
+  write_file("diary.txt", match trouble {
     some(:damaged) => "oops\n"
     some(:other_climb) => nearly_down
     some(:denied) | none => on_ten
@@ -277,18 +239,18 @@ test "stopping saves just what's unsaved, and ends with 1 only if it still can't
   set_time_limit(120s)
   with_game(() => {
     // A second game, whose saves all work, shows what there is to save.
-    write_file("sound", on_ten)
-    (game, sound) = (open_game("58 --diary d"), open_game("58 --diary sound"))
+    write_file("sound.txt", on_ten)
+    (game, sound) = (open_game("58 --diary diary.txt"), open_game("58 --diary sound.txt"))
     var is_unsaved = false
     for (typed, trouble) in turns {
       make_trouble(trouble)
-      before = read_file("sound")
+      before = read_file("sound.txt")
       expect ask(game, typed.line) == ask(sound, typed.line)
-      if read_file("sound") != before { is_unsaved = trouble is not none }
+      if read_file("sound.txt") != before { is_unsaved = trouble is not none }
     }
 
     make_trouble(last_trouble)
-    (untouched, complaints) = (read_file("d"), game.stderr().lines().size)
+    (untouched, complaints) = (read_file("diary.txt"), game.stderr().lines().size)
     for stopped in [game, sound] {
       if quits { stopped.type_text("quit\n") } else { stopped.close_input() }
     }
@@ -296,8 +258,8 @@ test "stopping saves just what's unsaved, and ends with 1 only if it still can't
     failures = if is_unsaved and last_trouble is not none { 1 } else { 0 }
     expect game.wait_for_exit(1m) == failures and sound.wait_for_exit(1m) == 0
     expect game.stdout() == sound.stdout() and game.stderr().lines().size == complaints + failures
-    expect read_file("d")
-      == if is_unsaved and failures == 0 { read_file("sound") } else { untouched }
+    expect read_file("diary.txt")
+      == if is_unsaved and failures == 0 { read_file("sound.txt") } else { untouched }
   })
 }
 
@@ -334,48 +296,43 @@ test "a second game saves once the first is down, and never worsens its best" wi
   })
 }
 
-// What a player types to make these moves.
-fn as_typed(grips: Str) -> Text {
-  grips.words().list().chunks(2).map(words => words.join(" ") + "\n").join("")
-}
-
 test "a second window doesn't wipe out the first one's climb" with scenarios {
   with_game(() => {
-    second = open_game("58 --diary d")
-    expect run_command("58 --diary d", input: "{as_typed(nearly)}quit\n").exit_code == 0
+    second = open_game("58 --diary diary.txt")
+    expect run_command("58 --diary diary.txt", input: "{as_typed(nearly)}quit\n").exit_code == 0
     expect ask(second, "hint").starts_with("Try rh a5.\nNext grip?")
-    expect read_file("d") == nearly_down
+    expect read_file("diary.txt") == nearly_down
     expect second.stderr()
       == "sloth: couldn't save the diary: this tree's climb was changed elsewhere\n"
 
     second.close_input()
-    expect second.wait_for_exit(1m) == 1 and read_file("d") == nearly_down
+    expect second.wait_for_exit(1m) == 1 and read_file("diary.txt") == nearly_down
   })
 }
 
 test "a descent is kept or compared, and leaves another game's climb where it is" with scenarios {
   with_game(() => {
-    write_file("d", nearly_down)
-    (first, second) = (open_game("--diary d"), open_game("--diary d"))
-    expect run_command("--diary d", input: "undo\n").exit_code == 0
-    other = read_file("d") else panic("no diary")
+    write_file("diary.txt", nearly_down)
+    (first, second) = (open_game("--diary diary.txt"), open_game("--diary diary.txt"))
+    expect run_command("--diary diary.txt", input: "undo\n").exit_code == 0
+    other = read_file("diary.txt") else panic("no diary")
 
     expect ask(first, "rh s3").ends_with("New best: 394, unaided.\n")
     expect first.wait_for_exit(1m) == 0 and first.stderr() == ""
-    expect read_file("d") == other + down_at_par
+    expect read_file("diary.txt") == other + down_at_par
 
     _ = ask(second, "hint")
     expect second.stderr().contains("changed elsewhere")
     expect ask(second, "rh s3").ends_with("Your best is still 394, unaided.\n")
-    expect second.wait_for_exit(1m) == 0 and read_file("d") == other + down_at_par
+    expect second.wait_for_exit(1m) == 0 and read_file("diary.txt") == other + down_at_par
   })
 }
 
 test "a hand-written line with no moves is one that the game opened with" with scenarios {
   with_game(() => {
-    write_file("d", "58 climb unaided 0 394\n")
-    expect run_command("--diary d", input: "rh a5\n").exit_code == 0
-    expect read_file("d") == "58 climb unaided 16 394 rh a5\n"
+    write_file("diary.txt", "58 climb unaided 0 394\n")
+    expect run_command("--diary diary.txt", input: "rh a5\n").exit_code == 0
+    expect read_file("diary.txt") == "58 climb unaided 16 394 rh a5\n"
   })
 }
 
@@ -386,12 +343,12 @@ test "of two games that first save one tree at once, one keeps its climb" with s
     (first, second) = sim.pause_at_file_operation(
       operation,
       1m,
-      () => run_command("58 --diary d", input: "rh a5\n"),
-      _ => run_command("58 --diary d", input: "hint\n"),
+      () => run_command("58 --diary diary.txt", input: "rh a5\n"),
+      _ => run_command("58 --diary diary.txt", input: "hint\n"),
     )
 
     // The one that came later either resumed the other's climb, or was told of it.
-    expect read_file("d") == match (first.exit_code, second?.exit_code) {
+    expect read_file("diary.txt") == match (first.exit_code, second?.exit_code) {
       (0, none | some(1)) => "58 climb unaided 16 394 rh a5\n"
       (1, some(0)) => "58 climb hinted 0 394\n"
       (0, some(0)) => "58 climb hinted 16 394 rh a5\n"
@@ -510,13 +467,11 @@ test "in practice, restart goes back to the branch, and undo goes no further" wi
   })
 }
 
-const five_and_seven = "5 best hinted 285 285 {direct} rh r2\n{on_seven}"
-
 test "practice lists the diary, but resumes nothing, saves nothing and sets no best"
     with scenarios {
   set_time_limit(120s)
   with_game(() => {
-    kept = "{five_and_seven}5 climb unaided 16 285 lh a5\n"
+    kept = "{hinted_best_on_five}{on_seven}5 climb unaided 16 285 lh a5\n"
     entries = [
       "Tree 5: best 285, par 285, hinted.",
       "Tree 5: 16 so far, par 285, unaided.",
@@ -540,14 +495,14 @@ test "practice lists the diary, but resumes nothing, saves nothing and sets no b
 test "the diary chooses the tree to practice, and even branch a stays out of it" with scenarios {
   set_time_limit(120s)
   with_game(() => {
-    write_file("diary.txt", five_and_seven)
+    write_file("diary.txt", hinted_best_on_five + on_seven)
     result = run_command("--diary diary.txt --from a", input: "lh c3\ndiary\nquit\n")
     top = screen(climb_from(tree_seven(), "a1 a4 a2 a3"))
     expect result.exit_code == 0
     expect result.stdout.starts_with("{wording.welcome(7)}\nYou practice from branch a.\n{top}")
     expect listed(result)
       == ["Tree 5: best 285, par 285, hinted.", "Tree 7: 14 so far, par 455, unaided."]
-    expect read_file("diary.txt") == five_and_seven
+    expect read_file("diary.txt") == hinted_best_on_five + on_seven
   })
 }
 
@@ -631,10 +586,10 @@ test "the diary is checked for the random tree that's picked, and not one that's
     with scenarios {
   with_game(() => {
     (flawed, exit_code) = each((59, 0), (58, 2))
-    write_file("d", "{flawed} best unaided 1 1\n")
+    write_file("diary.txt", "{flawed} best unaided 1 1\n")
     for seed in [59, 58] { Random.below.answer_next(seed) }
-    result = run_command("--from d --diary d")
-    expect result.exit_code == exit_code and result == run_command("58 --from d --diary d")
+    result = run_command("--from d --diary diary.txt")
+    expect result.exit_code == exit_code and result == run_command("58 --from d --diary diary.txt")
   })
 }
 
@@ -663,19 +618,10 @@ test "practice checks the diary for damage, as a descent from the top does" with
   set_time_limit(120s)
   with_game(() => {
     for line in ["7 climb unaided 13 455 rh c2\n", "Dear diary\n"] {
-      write_file("diary.txt", "5 best hinted 285 285 {direct} rh r2\n{line}")
+      write_file("diary.txt", hinted_best_on_five + line)
       result = run_command("7 --from f --diary diary.txt", input: "quit\n")
       expect result.exit_code == 2 and result.stdout == "" and result.stderr.contains("line 2")
     }
-  })
-}
-
-// What the game said after its welcome, without the pictures, the limbs' lines and the usual
-// prompt.
-fn said(result: CommandResult) -> List<Str> {
-  result.stdout.lines()[3..].filter(line => {
-    is_drawn = line.starts_with(" ") or line.contains("|#|") or line.contains("/###\\")
-    not is_drawn and not line.contains(" g  ") and not line.starts_with("Next grip?")
   })
 }
 
