@@ -79,7 +79,6 @@ test "a seed has to be a whole number that fits in 64 bits" with scenarios {
 }
 
 test "a reader that goes away ends the game with 141" with scenarios {
-  set_time_limit(120s)
   with_game(() => {
     process = start_command("1")
     process.close_output()

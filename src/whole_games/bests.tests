@@ -22,7 +22,6 @@ test "an unaided descent beats a hinted one that took less effort" with scenario
 }
 
 test "a hint before the last move keeps a descent from beating an unaided one" with scenarios {
-  set_time_limit(120s)
   with_game(() => {
     kept = unaided_best_on_five + on_seven
     write_file("diary.txt", "{kept}5 climb unaided 260 285 {direct}\n")

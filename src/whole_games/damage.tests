@@ -4,7 +4,6 @@ import ./diary_lines { direct, hinted_best_on_five, on_seven, on_ten }
 import ./helpers { ask, listed, open_game, with_game }
 
 test "a damaged or unreadable diary ends the game before it prints anything" with scenarios {
-  set_time_limit(120s)
   with_game(() => {
     for (line, reason) in [
       ("7 climb unaided 13 455 rh c2\n", "its effort isn't what its moves cost"),
@@ -47,7 +46,6 @@ test "a leading zero in another tree's hold is malformed" with scenarios {
 }
 
 test "holds such as c0 and c10 are only refused when their own tree starts" with scenarios {
-  set_time_limit(120s)
   with_game(() => {
     others = "7 climb unaided 14 455 rh c0\n10 climb unaided 31 431 lh c4 lf c10\n"
     write_file("diary.txt", others)
@@ -66,7 +64,6 @@ test "holds such as c0 and c10 are only refused when their own tree starts" with
 }
 
 test "practice checks the diary for damage, as a descent from the top does" with scenarios {
-  set_time_limit(120s)
   with_game(() => {
     for line in ["7 climb unaided 13 455 rh c2\n", "Dear diary\n"] {
       write_file("diary.txt", hinted_best_on_five + line)

@@ -27,7 +27,6 @@ fn make_trouble(trouble: Trouble?) {
 type Turns = List<(Typed, Trouble?)> where it.size <= 5
 
 test "a game whose last save failed plays on, and ends with 1" with scenarios {
-  set_time_limit(120s)
   with_game(() => {
     result = run_command("7 --diary missing/diary.txt", input: "hint\nquit\n")
     expect result.exit_code == 1 and result.stdout == run_command("7", input: "hint\nquit\n").stdout
@@ -52,7 +51,6 @@ test "stopping saves just what's unsaved, and ends with 1 only if it still can't
   last_trouble: Trouble?,
   quits: Bool,
 ) with scenarios {
-  set_time_limit(120s)
   with_game(() => {
     // A second game, whose saves all work, shows what there is to save.
     write_file("sound.txt", on_ten)
@@ -80,7 +78,6 @@ test "stopping saves just what's unsaved, and ends with 1 only if it still can't
 }
 
 test "a descent that couldn't be saved isn't called a best" with scenarios {
-  set_time_limit(120s)
   with_game(() => {
     result = run_command("5 --diary missing/diary.txt", input: as_typed("{direct} rh r2"))
     expect result.stdout.ends_with("could have done less.\nThis descent couldn't be saved.\n")
@@ -100,7 +97,6 @@ test "if the save on the ground fails, the climb is still there to finish" with 
 }
 
 test "a kill, a power cut or a failing disk leaves the diary as it was, or saved" with scenarios {
-  set_time_limit(120s)
   with_game(() => {
     write_file("diary.txt", down_at_par + on_ten)
 

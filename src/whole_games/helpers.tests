@@ -4,6 +4,8 @@ import /src/climb { Climb }
 import /src/main
 import /src/wording
 
+// Growing a tree takes most of a test's time, so one that grows several slow ones needs more than
+// the usual 30 s to be safe. Stet only takes `set_time_limit` in the test's own block.
 pub fn with_game(scene: fn()) { scenarios.run(main.main, autostart: false, scene) }
 
 // Starts a game, and waits for its first prompt.

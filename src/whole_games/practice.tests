@@ -7,7 +7,6 @@ import ./diary_lines { down_at_par, hinted_best_on_five, nearly, nearly_down, on
 import ./helpers { as_typed, ask, listed, open_game, screen, with_game }
 
 test "practice starts on the branch, and gets down at its own par" with scenarios {
-  set_time_limit(120s)
   with_game(() => {
     result = run_command("5 --from h", input: "hint\nrf h5\nrh r1\n")
     expect result.exit_code == 0 and result.stderr == ""
@@ -65,7 +64,6 @@ test "practice starts on the branch, and gets down at its own par" with scenario
 }
 
 test "in practice, restart goes back to the branch, and undo goes no further" with scenarios {
-  set_time_limit(120s)
   with_game(() => {
     var climb = climb_from(tree_seven(), "f1 f4 f2 f3")
     (perch, prompt) = (screen(climb), wording.prompt(climb))
@@ -112,7 +110,6 @@ test "practice lists the diary, but resumes nothing, saves nothing and sets no b
 }
 
 test "the diary chooses the tree to practice, and even branch a stays out of it" with scenarios {
-  set_time_limit(120s)
   with_game(() => {
     write_file("diary.txt", hinted_best_on_five + on_seven)
     result = run_command("--diary diary.txt --from a", input: "lh c3\ndiary\nquit\n")

@@ -16,7 +16,6 @@ test "a branch has to be one letter" with scenarios {
 }
 
 test "practice won't start on a root, a missing branch or a dead end" with scenarios {
-  set_time_limit(120s)
   with_game(() => {
     for (letter, reason) in [
       ("r", "it's a root, and already on the ground"),
@@ -31,7 +30,6 @@ test "practice won't start on a root, a missing branch or a dead end" with scena
 }
 
 test "a tree that's chosen by the diary or a seed is refused, and not swapped" with scenarios {
-  set_time_limit(120s)
   with_game(() => {
     write_file("diary.txt", on_seven)
     for (arguments, letter) in [("--from c --diary diary.txt", "c"), ("7 --from G", "g")] {
@@ -43,7 +41,6 @@ test "a tree that's chosen by the diary or a seed is refused, and not swapped" w
 }
 
 test "with no seed, --from d passes over a tree that has no way down from there" with scenarios {
-  set_time_limit(120s)
   with_game(() => {
     for seed in [59, 58] { Random.below.answer_next(seed) }
     result = run_command("--from d")

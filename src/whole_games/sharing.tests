@@ -50,7 +50,6 @@ test "a second game saves once the first is down, and never worsens its best" wi
 }
 
 test "of two games that first save one tree at once, one keeps its climb" with scenarios {
-  set_time_limit(120s)
   with_game(() => {
     operation = each(1..=30)
     (first, second) = sim.pause_at_file_operation(
@@ -73,7 +72,6 @@ test "of two games that first save one tree at once, one keeps its climb" with s
 }
 
 test "two games that save at once lose nothing" with scenarios {
-  set_time_limit(120s)
   with_game(() => {
     write_file("diary.txt", on_ten + nearly_down)
     scenarios.check_concurrent(
