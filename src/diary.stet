@@ -1,34 +1,26 @@
-// A diary of climbs, and its text. Each line is like "7 climb unaided 14 455 rh c2".
-import ./climb { Aid, Climb }
-import ./commands { limb_coded }
+// The rules for a diary's unfinished climbs and best descents. diary_text.stet has how it's
+// written.
+import ./climb { Climb }
 import ./puzzle { Puzzle }
-import ./record { Flaw, Grip, Kind, Record, bears_out }
+import ./record { Flaw, Kind, Record, bears_out }
 
 pub data Heading { seed: u64, kind: Kind }
 
 // The records are in the order of their lines.
 pub type Diary { pub readonly records: Map<Heading, Record> }
 
-pub type Fault = malformed | repeated | flawed(Flaw)
-
-// `line` counts from 1.
-pub data Damage { line: Int, fault: Fault }
-
-pub Damage is Shown {
-  fn text(self) -> LogLine {
-    match @fault {
-      :malformed => "line {@line}: it isn't in the form \"7 climb unaided 14 455 rh c2\""
-      :repeated => "line {@line}: an earlier line has the same seed and kind"
-      :flawed(flaw) => "line {@line}: {flaw.message}"
-    }
-  }
-}
-
-pub fn Diary.new() -> Diary { Diary { records: Map() } }
+pub fn Diary.new(take records: Map<Heading, Record> = Map()) -> Diary { Diary { records } }
 
 // The tree of the last unfinished climb.
 pub fn Diary.latest_seed(self) -> u64? {
   @records.keys().last_where(heading => heading.kind == :climb)?.seed
+}
+
+// A line that the rules don't bear out. `line` counts from 1.
+pub data FlawedLine { line: Int, flaw: Flaw }
+
+pub FlawedLine is Shown {
+  fn text(self) -> LogLine { "line {@line}: {@flaw.message}" }
 }
 
 spec fn is_borne_out(record: Record, puzzle: Puzzle, kind: Kind) -> Bool {
@@ -41,7 +33,7 @@ spec fn Diary.is_true_of(self, seed: u64, puzzle: Puzzle) -> Bool {
   }
 }
 
-// Fails with Damage unless the rules bear out both of this tree's lines.
+// Fails with a FlawedLine unless the rules bear out both of this tree's lines.
 pub fn Diary.check(self, seed: u64, puzzle: Puzzle) {
   claim succeeds == @is_true_of(seed, puzzle)
 
@@ -65,7 +57,7 @@ pub fn Diary.resume(self, seed: u64, puzzle: Puzzle) -> Climb? {
 
     if heading.seed != seed { continue }
     climb = @records[heading].replay(puzzle, heading.kind) catch flaw {
-      fail Damage { line: at + 1, fault: :flawed(flaw) }
+      fail FlawedLine { line: at + 1, flaw }
     }
 
     if heading.kind == :climb { resumed = climb }
@@ -191,58 +183,4 @@ proof fn removal_spares_other_trees(entries: [MapEntry<Heading, Record>], gone: 
     earlier = entries[..entries.size - 1]
     removal_spares_other_trees(earlier, gone)
   }
-}
-
-// Checks only the form, since growing each line's tree would take too long. Fails with Damage.
-pub fn Diary.parse(contents: [u8]) -> Diary {
-  var records = Map<Heading, Record>()
-  if contents.is_empty() { return Diary { records } }
-
-  for bytes in (contents.strip_suffix("\n") else contents).split('\n') {
-    line = records.size + 1
-    (heading, record) = parse_line(bytes) else fail Damage { line, fault: :malformed }
-    if records.has(heading) { fail Damage { line, fault: :repeated } }
-    records[heading] = record
-  }
-
-  Diary { records }
-}
-
-fn parse_line(bytes: [u8]) -> (Heading, Record)? {
-  line = try bytes.utf8()
-  words = line.split(' ').list()
-  [seed, kind, aid, effort, par, ..] = words else return none
-  heading = Heading { seed: try seed.to_u64(), kind: try Kind.from_name(kind) }
-  var record = Record {
-    aid: try Aid.from_name(aid),
-    effort: try effort.parse_digits(10),
-    par: try par.parse_digits(10),
-    grips: [],
-  }
-
-  for pair in words[5..].chunks(2) { record.grips.push(try parse_grip(pair)) }
-
-  // A save would alter a line that's spelled any other way, as with a leading zero.
-  if line_of(heading, record) != line { return none }
-  (heading, record)
-}
-
-fn parse_grip(words: [Str]) -> Grip? {
-  [limb, hold] = words else return none
-  [letter, _, ..] = hold.bytes else return none
-  if letter is not 'a'..='z' or not hold.bytes[1..].all(byte => byte.is_digit()) { return none }
-
-  // A hold is kept as text, so writing the line back wouldn't show a leading zero.
-  if hold.bytes is [_, '0', _, ..] { return none }
-  Grip { limb: try limb_coded(limb), hold }
-}
-
-fn line_of(heading: Heading, record: Record) -> Text {
-  var line = "{heading.seed} {heading.kind.name} {record.aid.name} {record.effort} {record.par}"
-  for grip in record.grips { line.add(" {grip.limb.code} {grip.hold}") }
-  line
-}
-
-pub fn Diary.contents(self) -> Text {
-  @records.map((heading, record) => line_of(heading, record) + "\n").join("")
 }

@@ -2,11 +2,12 @@
 import io
 import ./climb { Climb }
 import ./diary { Diary, OwnLines, Verdict, climb_line }
+import ./diary_text
 import ./record { Record }
 
 // A missing file is an empty diary.
 pub fn load(path: Path) -> Diary {
-  Diary.parse(io.read(path) catch io.Error { reason: :missing, .. } { [] })
+  diary_text.parse(io.read(path) catch io.Error { reason: :missing, .. } { [] })
 }
 
 pub type DiaryFile {
@@ -61,10 +62,10 @@ data Attempt {
 fn DiaryFile.try_to_write(self, is_down: Bool) -> Attempt {
   var attempt = Attempt {}
   io.update(@path, contents => {
-    var diary = Diary.parse(contents else [])
+    var diary = diary_text.parse(contents else [])
     attempt.found = diary
     attempt.verdict = diary.enter(@seed, @latest, is_down, @own)
-    text = diary.contents()
+    text = diary_text.spell(diary)
     attempt.draft = diary
     text.into_bytes()
   }) catch e {

@@ -1,4 +1,5 @@
 import random
+import ./diary_text
 import ./pose { Pose }
 import ./puzzle { Puzzle }
 import ./samples { branch, climb_from, small_climb, stance, tree_seven }
@@ -134,7 +135,8 @@ test "help says that a claw's load depends on the middle, and not just on its he
 
 test "diary lists the trees by rising seed, with a best before a climb" {
   var climb = small_climb()
-  diary = Diary.parse("10 climb unaided 31 431\n5 climb unaided 291 285\n5 best hinted 285 285\n")
+  diary =
+    diary_text.parse("10 climb unaided 31 431\n5 climb unaided 291 285\n5 best hinted 285 285\n")
   expect respond(edit climb, "diary", diary).text.lines() == [
     "Tree 5: best 285, par 285, hinted.",
     "Tree 5: 291 so far, par 285, unaided.",
