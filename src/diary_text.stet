@@ -31,10 +31,12 @@ pub fn parse(contents: [u8]) -> Diary {
   Diary(records)
 }
 
+// Each word has to be spelled as `line_of` would, or a save would alter the line.
 fn parse_line(bytes: [u8]) -> (Heading, Record)? {
-  line = try bytes.utf8()
-  words = line.split(' ').list()
+  words = (try bytes.utf8()).split(' ').list()
   [seed, kind, aid, effort, par, ..] = words else return none
+  if not [seed, effort, par].all(word => is_plain_number(word)) { return none }
+
   heading = Heading { seed: try seed.to_u64(), kind: try Kind.from_name(kind) }
   var record = Record {
     aid: try Aid.from_name(aid),
@@ -44,20 +46,18 @@ fn parse_line(bytes: [u8]) -> (Heading, Record)? {
   }
 
   for pair in words[5..].chunks(2) { record.grips.push(try parse_grip(pair)) }
-
-  // A save would alter a line that's spelled any other way, as with a leading zero.
-  if line_of(heading, record) != line { return none }
   (heading, record)
 }
 
 fn parse_grip(words: [Str]) -> Grip? {
   [limb, hold] = words else return none
-  [letter, _, ..] = hold.bytes else return none
-  if letter is not 'a'..='z' or not hold.bytes[1..].all(byte => byte.is_digit()) { return none }
-
-  // A hold is kept as text, so writing the line back wouldn't show a leading zero.
-  if hold.bytes is [_, '0', _, ..] { return none }
+  if hold.bytes is not ['a'..='z', ..] or not is_plain_number(hold.bytes[1..]) { return none }
   Grip { limb: try limb_coded(limb), hold }
+}
+
+// Just digits, with no leading zero.
+fn is_plain_number(word: [u8]) -> Bool {
+  word is not [] | ['0', _, ..] and word.all(byte => byte.is_digit())
 }
 
 fn line_of(heading: Heading, record: Record) -> Text {
