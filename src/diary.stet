@@ -96,9 +96,9 @@ spec fn Diary.other_trees(self, seed: u64) -> [MapEntry<Heading, Record>] {
 pub fn Diary.climb_on(self, seed: u64) -> Record? { @records.get(Heading { seed, kind: :climb }) }
 
 // A climb has no line once it's down, or while it has neither a move nor a hint.
-pub fn climb_line(record: Record, is_down: Bool) -> Record? {
+pub fn climb_line(record: Record, kind: Kind) -> Record? {
   is_blank = record.aid == :unaided and record.grips.is_empty()
-  if is_down or is_blank { none } else { record }
+  if kind == :best or is_blank { none } else { record }
 }
 
 // The climb lines that one game may replace or remove.
@@ -118,14 +118,14 @@ pub ChangedElsewhere is Shown {
 // Brings this tree's lines up to date with a climb's record, and returns the verdict if it's a
 // descent. A climb line that isn't the game's own stays, and then only a descent can be entered: an
 // unfinished climb fails with ChangedElsewhere.
-pub fn Diary.enter(edit self, seed: u64, record: Record, is_down: Bool, own: OwnLines) -> Verdict? {
+pub fn Diary.enter(edit self, seed: u64, record: Record, kind: Kind, own: OwnLines) -> Verdict? {
   spec climb = Heading { seed, kind: :climb }
   spec best = Heading { seed, kind: :best }
   spec found = (old @records).get(climb)
-  spec has_line = not is_down and (record.aid == :hinted or record.grips.size > 0)
+  spec has_line = kind == :climb and (record.aid == :hinted or record.grips.size > 0)
   spec is_anothers = found is not none and found != own.opened_with and found != own.last_saved
   spec is_foreign = is_anothers and not (has_line and found == record)
-  claim fails == (is_foreign and not is_down)
+  claim fails == (is_foreign and kind == :climb)
   claim if fails { identical(self, old self) }
   claim if not is_foreign {
     if has_line { @records.get(climb) == record } else { not @records.has(climb) }
@@ -135,10 +135,10 @@ pub fn Diary.enter(edit self, seed: u64, record: Record, is_down: Bool, own: Own
   claim if is_anothers { @records.get(climb) == found }
 
   claim if succeeds {
-    if is_down { result == (old self).judge(seed, record) } else { result is none }
+    if kind == :best { result == (old self).judge(seed, record) } else { result is none }
   }
 
-  claim if is_down and (old self).judge(seed, record) is :new_best(_) {
+  claim if kind == :best and (old self).judge(seed, record) is :new_best(_) {
     @records.get(best) == record
   } else {
     @records.get(best) == (old @records).get(best)
@@ -151,11 +151,11 @@ pub fn Diary.enter(edit self, seed: u64, record: Record, is_down: Bool, own: Own
 
   claim @other_trees(seed) == (old self).other_trees(seed)
 
-  line = climb_line(record, is_down)
+  line = climb_line(record, kind)
   is_in_the_way = @climb_on(seed) is some(kept) and not own.has(kept, line)
-  if is_in_the_way and not is_down { fail ChangedElsewhere {} }
+  if is_in_the_way and kind == :climb { fail ChangedElsewhere {} }
   if not is_in_the_way { @set(Heading { seed, kind: :climb }, line) }
-  if not is_down { return none }
+  if kind == :climb { return none }
 
   verdict = @judge(seed, record)
   if verdict is :new_best(_) { @set(Heading { seed, kind: :best }, record) }

@@ -24,15 +24,15 @@ test "resuming checks both of the tree's lines against the rules, and no others"
 
 // With so few values, generated entries often share a tree or tie.
 type Few = Int where 0 <= it <= 2
-data Entry { seed: Few, aid: Aid, effort: Few, moves: Few, is_down: Bool }
+data Entry { seed: Few, aid: Aid, effort: Few, moves: Few, kind: Kind }
 
 // The rules for one game at a time, on plain lines.
 fn enter_in_model(edit lines: List<Text>, entry: Entry) {
   rest = "{entry.aid.name} {entry.effort} 9" + " lh a5".repeat(entry.moves)
   (climb, best) = ("{entry.seed} climb ", "{entry.seed} best ")
-  if not entry.is_down and lines.has(climb + rest) { return }
+  if entry.kind == :climb and lines.has(climb + rest) { return }
   lines.retain(line => not line.starts_with(climb))
-  if not entry.is_down {
+  if entry.kind == :climb {
     if entry.aid == :hinted or entry.moves > 0 { lines.push(climb + rest) }
     return
   }
@@ -50,7 +50,7 @@ test "a diary agrees with a plain list of lines" (entries: List<Entry>) {
     grips = List.filled(entry.moves, Grip { limb: :left_hand, hold: "a5" })
     record = Record { aid: entry.aid, effort: entry.effort, par: 9, grips }
     seed = u64(entry.seed)
-    _ = diary.enter(seed, record, entry.is_down, OwnLines { opened_with: diary.climb_on(seed) })
+    _ = diary.enter(seed, record, entry.kind, OwnLines { opened_with: diary.climb_on(seed) })
     enter_in_model(edit lines, entry)
     expect spell(diary) == lines.map(line => line + "\n").join("")
   }

@@ -3,7 +3,7 @@ import io
 import ./climb { Climb }
 import ./diary { Diary, OwnLines, Verdict, climb_line }
 import ./diary_text
-import ./record { Record }
+import ./record { Kind, Record, kind_for }
 
 // A missing file is an empty diary.
 pub fn load(path: Path) -> Diary {
@@ -38,15 +38,16 @@ pub fn DiaryFile.retry(edit self, climb: Climb) {
 
 fn DiaryFile.save(edit self, climb: Climb) -> Verdict? {
   @latest = Record(climb)
-  line = climb_line(@latest, climb.is_down())
-  attempt = @try_to_write(climb.is_down())
+  kind = kind_for(climb)
+  line = climb_line(@latest, kind)
+  attempt = @try_to_write(kind)
 
   @last_save_failed = not attempt.has_worked
   if attempt.has_worked or @was_added_anyway(line, attempt) { @own.last_saved = line }
   last_seen = if attempt.has_worked { take attempt.draft } else { take attempt.found }
   if take last_seen is some(diary) { @diary = diary }
 
-  if not climb.is_down() { return none }
+  if kind == :climb { return none }
   if attempt.has_worked { attempt.verdict } else { :unsaved }
 }
 
@@ -59,12 +60,12 @@ data Attempt {
 }
 
 // Other games wait from the read to the write, so nothing that they've saved is lost.
-fn DiaryFile.try_to_write(self, is_down: Bool) -> Attempt {
+fn DiaryFile.try_to_write(self, kind: Kind) -> Attempt {
   var attempt = Attempt {}
   io.update(@path, contents => {
     var diary = diary_text.parse(contents else [])
     attempt.found = diary
-    attempt.verdict = diary.enter(@seed, @latest, is_down, @own)
+    attempt.verdict = diary.enter(@seed, @latest, kind, @own)
     text = diary_text.spell(diary)
     attempt.draft = diary
     text.into_bytes()

@@ -9,6 +9,11 @@ import ./puzzle { Puzzle }
 // An unfinished climb, or a best descent.
 pub type Kind = climb | best
 
+// The kind of line that a climb is a candidate for.
+pub fn kind_for(climb: Climb) -> Kind {
+  if climb.is_down() { :best } else { :climb }
+}
+
 // A move with just its hold's name, so that it can be read without growing its tree.
 pub data Grip { limb: Limb, hold: Text }
 
