@@ -73,8 +73,8 @@ fn beats(descent: Record, best: Record) -> Bool {
   if descent.aid == best.aid { descent.effort < best.effort } else { descent.aid == :unaided }
 }
 
-// What became of a descent.
-pub type Verdict = new_best(Record) | old_best(Record) | unsaved
+// How a descent compares with the tree's best.
+pub type Verdict = new_best(Record) | old_best(Record)
 
 // Which is the tree's best, once this descent has been made.
 fn Diary.judge(self, seed: u64, descent: Record) -> Verdict {

@@ -10,6 +10,9 @@ pub fn load(path: Path) -> Diary {
   diary_text.parse(io.read(path) catch io.Error { reason: :missing, .. } { [] })
 }
 
+// What became of a descent.
+pub type Outcome = saved(Verdict) | unsaved
+
 pub type DiaryFile {
   path: Path,
   seed: u64,
@@ -24,8 +27,8 @@ pub fn DiaryFile.new(take path: Path, take diary: Diary, seed: u64, climb: Climb
   DiaryFile { path, seed, latest: Record(climb), own, diary }
 }
 
-// Saves the climb if it has changed. Returns a verdict if that change reached the ground.
-pub fn DiaryFile.keep(edit self, climb: Climb) -> Verdict? {
+// Saves the climb if it has changed. Returns an outcome if that change reached the ground.
+pub fn DiaryFile.keep(edit self, climb: Climb) -> Outcome? {
   if Record(climb) == @latest { none } else { @save(climb) }
 }
 
@@ -36,7 +39,7 @@ pub fn DiaryFile.retry(edit self, climb: Climb) {
   if @last_save_failed and not climb.is_down() { _ = @save(climb) }
 }
 
-fn DiaryFile.save(edit self, climb: Climb) -> Verdict? {
+fn DiaryFile.save(edit self, climb: Climb) -> Outcome? {
   @latest = Record(climb)
   kind = kind_for(climb)
   line = climb_line(@latest, kind)
@@ -48,7 +51,7 @@ fn DiaryFile.save(edit self, climb: Climb) -> Verdict? {
   if take last_seen is some(diary) { @diary = diary }
 
   if kind == :climb { return none }
-  if attempt.has_worked { attempt.verdict } else { :unsaved }
+  if attempt.has_worked and attempt.verdict is some(verdict) { :saved(verdict) } else { :unsaved }
 }
 
 // One try at a save. Each field is filled in as the try gets that far.

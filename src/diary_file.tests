@@ -20,7 +20,7 @@ data Window {
   opened_with: Text?,
   last_saved: Text?,
   made: Set<Text>,
-  verdict: Verdict? = none,
+  outcome: Outcome? = none,
 }
 
 fn line_in_file(kind: Str) -> Text? {
@@ -70,7 +70,7 @@ fn play<E>(steps: [Step], check: fn(edit Window, Step, Text?) fails E) {
     }
 
     fail_after(step.fault)
-    window.verdict = window.file.keep(window.climb)
+    window.outcome = window.file.keep(window.climb)
     fail_after(none)
     if window.climb == before {
       expect line_in_file("climb") == found
@@ -115,12 +115,12 @@ test "a save sets the climb line just when the file's is missing or the game's o
 test "a best that the player is told of is the one in the file" (steps: List<Step>) {
   play(steps, (edit window, _, _) => {
     (descent, best) = (spelled(window.climb, "best"), line_in_file("best"))
-    expect (window.verdict is none) == not window.climb.is_down()
-    expect (window.verdict is some(:new_best(_) | :old_best(_)))
+    expect (window.outcome is none) == not window.climb.is_down()
+    expect (window.outcome is some(:saved(_)))
       == (window.climb.is_down() and not window.file.last_save_failed)
 
-    if window.verdict is some(:new_best(_)) { expect best == descent }
-    if window.verdict is some(:new_best(told) | :old_best(told)) {
+    if window.outcome is some(:saved(:new_best(_))) { expect best == descent }
+    if window.outcome is some(:saved(:new_best(told) | :old_best(told))) {
       expect load("diary.txt").records.get(diary.Heading { seed: 1, kind: :best }) == told
     }
   })

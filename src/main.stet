@@ -4,8 +4,8 @@
 import cli
 import io
 import ./climb { Climb }
-import ./diary { Diary, Verdict }
-import ./diary_file { DiaryFile }
+import ./diary { Diary }
+import ./diary_file { DiaryFile, Outcome }
 import ./opening { NoStart, Opening }
 import ./session
 import ./wording
@@ -32,13 +32,13 @@ claim before io.update(_, _) {
 }
 
 // The player only hears of a best if the save that compared it has worked.
-claim before wording.standing(verdict) {
-  if verdict is :new_best(_) | :old_best(_) { last io.update(_, _) returned _ }
+claim before wording.standing(outcome) {
+  if outcome is :saved(_) { last io.update(_, _) returned _ }
 }
 
 type Game { climb: Climb, book: Book }
 
-fn Game.save_changes(edit self) -> Verdict? { @book.file()?.keep(@climb) }
+fn Game.save_changes(edit self) -> Outcome? { @book.file()?.keep(@climb) }
 
 fn Game.retry_failed_save(edit self) { @book.file()?.retry(@climb) }
 
@@ -95,10 +95,10 @@ fn play(edit game: Game) {
     Console.print(wording.prompt(game.climb))
     line = input.read_line() else return game.retry_failed_save()
     reply = session.respond(edit game.climb, line.utf8_lossy(), game.book.diary())
-    verdict = game.save_changes()
+    outcome = game.save_changes()
     if reply.is_last { game.retry_failed_save() }
     Console.print(reply.text)
-    if verdict is some(given) { Console.print(wording.standing(given)) }
+    if outcome is some(given) { Console.print(wording.standing(given)) }
     if reply.is_last { return }
   }
 }

@@ -1,6 +1,7 @@
 // What the game says to the player. No text here ends with a newline.
 import ./climb { Climb, Hint }
-import ./diary { Diary, Verdict }
+import ./diary { Diary }
+import ./diary_file { Outcome }
 import ./moves { Move, Refusal, Strain }
 import ./opening { Opening }
 import ./picture
@@ -143,10 +144,10 @@ pub fn arrival(climb: Climb) -> Text {
   "The ground! You do what you came for. {verdict}"
 }
 
-pub fn standing(verdict: Verdict) -> Text {
-  match verdict {
-    :new_best(best) => "New best: {best.effort}, {best.aid.name}."
-    :old_best(best) => "Your best is still {best.effort}, {best.aid.name}."
+pub fn standing(outcome: Outcome) -> Text {
+  match outcome {
+    :saved(:new_best(best)) => "New best: {best.effort}, {best.aid.name}."
+    :saved(:old_best(best)) => "Your best is still {best.effort}, {best.aid.name}."
     :unsaved => "This descent couldn't be saved."
   }
 }
