@@ -1,4 +1,4 @@
-// Grows a tree at random. It may well have no way down, which is for puzzle.stet to find out.
+// Grows a tree at random. It may well have no way down, which is for selection.stet to find out.
 import random { Rng }
 import ./pose { weight }
 import ./tree { Hold, Tree, Wood, sag }

@@ -2,6 +2,7 @@
 import ./climb { Climb }
 import ./diary { Diary }
 import ./puzzle { Obstacle, Puzzle }
+import ./selection
 
 // Where the sloth is when the game opens.
 pub type Origin = top | saved_climb | practice(branch: u8)
@@ -31,7 +32,7 @@ pub fn Opening.choose(seed: u64?, branch: u8?, diary: Diary) -> Opening {
   }
 
   // A tree that's chosen by a seed or by the diary is never swapped.
-  claim before Puzzle.from_seed(grown) {
+  claim before selection.puzzle_for(grown) {
     if seed is some(given) {
       grown == given
     } else {
@@ -52,7 +53,7 @@ pub fn Opening.choose(seed: u64?, branch: u8?, diary: Diary) -> Opening {
 }
 
 fn resume_or_begin(seed: u64, diary: Diary) -> Opening {
-  puzzle = Puzzle.from_seed(seed)
+  puzzle = selection.puzzle_for(seed)
   match diary.resume(seed, puzzle) {
     some(climb) => Opening { seed, origin: :saved_climb, climb }
     none => Opening { seed, origin: :top, climb: Climb(puzzle) }
@@ -60,7 +61,7 @@ fn resume_or_begin(seed: u64, diary: Diary) -> Opening {
 }
 
 fn practice_on(seed: u64, letter: u8, diary: Diary) -> Opening {
-  from_top = Puzzle.from_seed(seed)
+  from_top = selection.puzzle_for(seed)
   diary.check(seed, from_top)
   puzzle = Puzzle.from_branch(from_top.tree, letter) catch obstacle {
     fail NoStart { seed, branch: Char(letter), obstacle }
@@ -78,7 +79,7 @@ fn find_practice(letter: u8, diary: Diary) -> Opening {
 
   loop {
     seed = random_seed()
-    from_top = Puzzle.from_seed(seed)
+    from_top = selection.puzzle_for(seed)
     puzzle = Puzzle.from_branch(from_top.tree, letter) catch _ { continue }
     diary.check(seed, from_top)
     return Opening { seed, origin: :practice(letter), climb: Climb(puzzle) }

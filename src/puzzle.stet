@@ -1,14 +1,9 @@
-// A tree that's fit to play, with a way down that has been checked. Growth only proposes: nothing
-// that it gets wrong can make a Puzzle with no way down.
-import random
+// A tree and a place to start on it, with an easiest way down that has been checked.
 import ./descent { effort_of, end_of, has_way_down, is_descent, is_easiest, leads_down }
-import ./growth
 import ./moves { Move, has_four_holds, is_comfortable, is_on }
-import ./pose { Pose, Stance, per_limb }
+import ./pose { Pose, Stance }
 import ./search { easiest_descent }
-import ./tree { Hold, Tree, is_well_named }
-
-const deep_sag = 25  // centimeters
+import ./tree { Tree, is_well_named }
 
 pub type Puzzle {
   pub readonly tree: Tree,
@@ -30,6 +25,22 @@ fn can_hang(tree: Tree, stance: Stance) -> Bool {
 
   stance.all(hold => tree.holds.has(hold) and stance.count(other => other == hold) == 1)
     and moves.strain(Pose(stance)) is none
+}
+
+// The least effort that gets the sloth down.
+pub fn Puzzle.par(self) -> Int {
+  claim result == effort_of(@start, @descent)
+
+  var stance = @start, total = 0
+  for at, move in @descent {
+    invariant stance == end_of(@start, @descent[..at])
+      and total == effort_of(@start, @descent[..at])
+
+    total += moves.effort(stance, move)
+    stance = moves.after(stance, move)
+  }
+
+  total
 }
 
 // Returns none if two holds share a name, or if the sloth can't hang at `start` or can't get down
@@ -104,116 +115,4 @@ fn perch_on(tree: Tree, letter: u8) -> Stance? {
   three = try tree.hold_at(letter, 3)
   four = try tree.hold_at(letter, 4)
   if one.x < four.x { [one, four, two, three] } else { [four, one, three, two] }
-}
-
-spec fn changes_sides(start: Stance, route: [Move]) -> Bool {
-  any move in route { move.hold.x < 0 < start[0].x or start[0].x < 0 < move.hold.x }
-}
-
-// A claw's hold on this branch has sunk by 25 cm or more.
-spec fn bends(stance: Stance, branch: u8) -> Bool {
-  any hold in stance {
-    hold.branch == branch and Pose(stance).place(hold).y <= hold.y - 25
-  }
-}
-
-spec fn bends_on_the_way(start: Stance, route: [Move], made: Int, branch: u8) -> Bool {
-  any at in 0..min(made, route.size) { bends(end_of(start, route[..at + 1]), branch) }
-}
-
-spec fn bends_two_branches(start: Stance, route: [Move]) -> Bool {
-  any one: u8 {
-    any other: u8 {
-      one != other
-        and bends_on_the_way(start, route, route.size, one)
-        and bends_on_the_way(start, route, route.size, other)
-    }
-  }
-}
-
-// Grows trees until one makes a good puzzle. Most don't.
-pub fn Puzzle.from_seed(seed: u64) -> Puzzle {
-  claim changes_sides(result.start, result.descent)
-  claim bends_two_branches(result.start, result.descent)
-  claim not has_way_down(rigid_tree(result.tree), per_limb(result.start, rigid))
-
-  var rng = random.new(seed)
-  loop {
-    tree = growth.grow(edit rng)
-    puzzle = Puzzle.from_branch(tree, 'a') catch _ { continue }
-    if puzzle.crosses_trunk() and puzzle.has_deep_sags() and puzzle.needs_sag() { return puzzle }
-  }
-}
-
-// Dropping straight down one side is dull.
-fn Puzzle.crosses_trunk(self) -> Bool {
-  claim result == changes_sides(@start, @descent)
-
-  @descent.any(move => move.hold.x * @start[0].x < 0)
-}
-
-// The descent rides two branches down far enough to show in the picture.
-fn Puzzle.has_deep_sags(self) -> Bool {
-  claim if result { bends_two_branches(@start, @descent) }
-
-  var stance = @start, ridden = Set<u8>()
-  for at, move in @descent {
-    invariant stance == end_of(@start, @descent[..at])
-    invariant every branch in ridden { bends_on_the_way(@start, @descent, at, branch) }
-
-    stance = moves.after(stance, move)
-    prove stance == end_of(@start, @descent[..at + 1])
-    pose = Pose(stance)
-    for hold in stance {
-      invariant every branch in ridden { bends_on_the_way(@start, @descent, at + 1, branch) }
-
-      if hold.y - pose.place(hold).y >= deep_sag { ridden.add(hold.branch) }
-    }
-  }
-
-  prove if ridden.size >= 2 {
-    ridden.keys()[0] != ridden.keys()[1]
-      and ridden.has(ridden.keys()[0])
-      and ridden.has(ridden.keys()[1])
-  }
-
-  ridden.size >= 2
-}
-
-// There would be no way down if the branches didn't bend.
-fn Puzzle.needs_sag(self) -> Bool {
-  claim result == not has_way_down(rigid_tree(@tree), per_limb(@start, rigid))
-
-  easiest_descent(rigid_tree(@tree), per_limb(@start, rigid)) is none
-}
-
-fn rigid_tree(tree: Tree) -> Tree {
-  claim result.holds.size == tree.holds.size
-  claim every at, hold in tree.holds { result.holds[at] == rigid(hold) }
-
-  Tree { holds: tree.holds.map(rigid) }
-}
-
-fn rigid(hold: Hold) -> Hold {
-  // It's the same hold in the same place, but no load moves it.
-  claim result == Hold { ..hold, wood: result.wood }
-  claim every pose: Pose { pose.place(result).y == hold.y }
-
-  Hold { ..hold, wood: :root }
-}
-
-// The least effort that gets the sloth down.
-pub fn Puzzle.par(self) -> Int {
-  claim result == effort_of(@start, @descent)
-
-  var stance = @start, total = 0
-  for at, move in @descent {
-    invariant stance == end_of(@start, @descent[..at])
-      and total == effort_of(@start, @descent[..at])
-
-    total += moves.effort(stance, move)
-    stance = moves.after(stance, move)
-  }
-
-  total
 }

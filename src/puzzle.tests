@@ -1,6 +1,4 @@
-import ./samples {
-  branch, branch_through, climb_from, move, sapling, small_climb, stance, tree_seven,
-}
+import ./samples { branch, branch_through, sapling, stance, tree_seven }
 
 test "there's no puzzle without a way down, or from an overstretched start" {
   (high, low) = (sapling(130, :stiff), sapling(60, :stiff))
@@ -18,50 +16,6 @@ test "there's no puzzle that starts with two claws on a hold, or with one off th
 test "there's no puzzle on a tree where two holds share a name" {
   tree = Tree { holds: sapling(60, :stiff).holds + branch('a', 150, :stiff)[6..] }
   expect Puzzle.solve(tree, stance(tree, "a1 a4 a2 a3")) is none
-}
-
-test "a sapling is too dull to be offered" {
-  (stiff, whippy) = (climb_from(sapling(90, :stiff), "a1 a4 a2 a3").puzzle, small_climb().puzzle)
-  expect not stiff.needs_sag() and whippy.needs_sag()
-  expect not whippy.has_deep_sags() and not whippy.crosses_trunk()
-}
-
-fn judged(tree: Tree, held: Str) -> (Bool, Bool, Bool) {
-  puzzle = climb_from(tree, held).puzzle
-  (puzzle.crosses_trunk(), puzzle.has_deep_sags(), puzzle.needs_sag())
-}
-
-test "a tree that's offered meets all three tests, whichever side it starts on" {
-  side = each(1, -1)
-  tree = Tree { holds: tree_seven().holds.map(hold => Hold { ..hold, x: side * hold.x }) }
-  expect judged(tree, "a1 a4 a2 a3") == (true, true, true)
-}
-
-test "a tree can fail just one of the tests" {
-  one_sided = Tree {
-    holds: branch('a', 270, :whippy) + branch('b', 130, :whippy) + branch('r', 0, :root),
-  }
-
-  expect judged(one_sided, "a1 a4 a2 a3") == (false, true, true)
-
-  var rng = random.new(3)
-  expect judged(growth.grow(edit rng), "a1 a4 a2 a3") == (true, false, true)
-}
-
-test "a seed always grows the same puzzle, and the next seed another" {
-  set_time_limit(120s)
-  first = Puzzle.from_seed(1)
-  expect first == Puzzle.from_seed(1)
-  expect first.tree != Puzzle.from_seed(2).tree
-}
-
-test "seed 7 still grows the tree that README.md shows" {
-  set_time_limit(120s)
-  puzzle = Puzzle.from_seed(7)
-  expect puzzle.tree == tree_seven()
-  expect puzzle.start == stance(puzzle.tree, "a1 a4 a2 a3")
-  expect puzzle.par() == 455
-  expect puzzle.crosses_trunk() and puzzle.has_deep_sags() and puzzle.needs_sag()
 }
 
 test "on either side, a branch's start has the left hand, the feet and the right hand in order" {

@@ -3,6 +3,7 @@ import ./diary_text
 import ./pose { Pose }
 import ./puzzle { Puzzle }
 import ./samples { branch, climb_from, small_climb, stance, tree_seven }
+import ./selection
 import ./tree { Tree }
 
 // Returns the reply to the last of these lines, which commas separate.
@@ -118,7 +119,7 @@ fn check_pictures_while_wandering(puzzle: Puzzle, seed: u64, turns: Int) {
 test "wherever a player wanders, the picture shows the sloth's face and all four claws" {
   set_time_limit(120s)
   seed = u64(each(0..3))
-  check_pictures_while_wandering(Puzzle.from_seed(seed), seed, 500)
+  check_pictures_while_wandering(selection.puzzle_for(seed), seed, 500)
 }
 
 test "the picture shows them wherever a player wanders in practice, too" {

@@ -6,6 +6,7 @@ import /src/climb { Climb }
 import /src/moves { Move }
 import /src/pose { Limb, Stance }
 import /src/puzzle { Puzzle }
+import /src/selection
 import /src/session
 
 const trees = 4
@@ -95,7 +96,7 @@ fn main() {
   var dead_ends = 0
   for seed in 0..trees {
     Console.print("tree {seed}")
-    puzzle = Puzzle.from_seed(u64(seed))
+    puzzle = selection.puzzle_for(u64(seed))
     left = survey(puzzle)
     check(left.get(puzzle.start) == puzzle.par(), "par is the least effort")
 

@@ -4,6 +4,7 @@
 import crc
 import error
 import /src/puzzle { Puzzle }
+import /src/selection
 
 data Recorded { seed: u64, par: Int, checksum: u32 }
 
@@ -37,7 +38,7 @@ fn checksum(puzzle: Puzzle) -> u32 {
 
 fn main() {
   for expected in recorded {
-    puzzle = Puzzle.from_seed(expected.seed)
+    puzzle = selection.puzzle_for(expected.seed)
     found = Recorded { ..expected, par: puzzle.par(), checksum: checksum(puzzle) }
     if found != expected { fail error.other("expected {expected}, but found {found}") }
   }
