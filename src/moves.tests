@@ -16,11 +16,11 @@ test "a whippy branch lowers the sloth to a hold that a stiff one doesn't" {
 
 test "a limb reaches its full length, and not a centimeter more" {
   // The body is 25 cm below the unbending branch, and right above r2.
-  expect try_move(sapling(105, :root), "a4 a1 a2 a3", "lh r2") is none
-  expect try_move(sapling(106, :root), "a4 a1 a2 a3", "lh r2")
+  expect try_move(sapling(105, :rigid), "a4 a1 a2 a3", "lh r2") is none
+  expect try_move(sapling(106, :rigid), "a4 a1 a2 a3", "lh r2")
     == :out_of_reach(Strain { limb: :left_hand, stretch: 81 })
-  expect try_move(sapling(95, :root), "a1 a3 a2 a4", "rf r2") is none
-  expect try_move(sapling(96, :root), "a1 a3 a2 a4", "rf r2")
+  expect try_move(sapling(95, :rigid), "a1 a3 a2 a4", "rf r2") is none
+  expect try_move(sapling(96, :rigid), "a1 a3 a2 a4", "rf r2")
     == :out_of_reach(Strain { limb: :right_foot, stretch: 71 })
 }
 
@@ -29,7 +29,7 @@ test "a hold takes one claw" {
 }
 
 test "a move costs its distance and the heaviest load meanwhile" {
-  tree = sapling(200, :root)
+  tree = sapling(200, :rigid)
   expect effort(stance(tree, "a1 a4 a2 a3"), move(tree, "lh a5")) == 12 + 3
 }
 
@@ -61,12 +61,12 @@ test "the moves that are listed are just those that aren't refused" {
 test "a move is refused if the bending after the new grip would overstretch a limb" {
   expect try_move(two_branches(:whippy, 105, :whippy), "b5 a6 a5 b6", "rh b7")
     == :cannot_hold(Strain { limb: :left_foot, stretch: 71 })
-  expect try_move(two_branches(:root, 105, :root), "b5 a6 a5 b6", "rh b7") is none
+  expect try_move(two_branches(:rigid, 105, :rigid), "b5 a6 a5 b6", "rh b7") is none
 }
 
 test "a move is refused if the bending after letting go would overstretch a limb" {
   expect try_move(two_branches(:stiff, 120, :whippy), "b5 a6 a5 b6", "rh b4")
     == :cannot_let_go(Strain { limb: :left_foot, stretch: 71 })
   expect strain(Pose(stance(two_branches(:stiff, 120, :whippy), "b5 a6 a5 b6"))) is none
-  expect try_move(two_branches(:root, 120, :root), "b5 a6 a5 b6", "rh b4") is none
+  expect try_move(two_branches(:rigid, 120, :rigid), "b5 a6 a5 b6", "rh b4") is none
 }

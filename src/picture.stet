@@ -11,10 +11,10 @@ const row_height = 20
 const trunk_column = max_spread / column_width + 2
 
 table bark(wood: Wood) -> Str {
-  :root    => "_"
-  :stiff   => "="
-  :springy => "-"
-  :whippy  => "~"
+  :root            => "_"
+  :rigid or :stiff => "="
+  :springy         => "-"
+  :whippy          => "~"
 }
 
 const face = "(-.-)"

@@ -2,13 +2,13 @@ import ./samples { branch, hold, sapling, stance, tree_seven }
 import ./tree { Tree }
 
 test "the claws over the middle carry the most, and the body hangs below them" {
-  pose = Pose(stance(sapling(200, :root), "a1 a4 a2 a3"))
+  pose = Pose(stance(sapling(200, :rigid), "a1 a4 a2 a3"))
   expect pose.loads == [1322, 1322, 1677, 1679]
   expect pose.body == Point { x: 75, y: 175 }
 }
 
 test "a high claw carries more than a low one, and the body is between them" {
-  two = Tree { holds: branch('a', 200, :root) + branch('b', 100, :root) }
+  two = Tree { holds: branch('a', 200, :rigid) + branch('b', 100, :rigid) }
   pose = Pose(stance(two, "a1 a2 b1 b2"))
   expect pose.loads == [2183, 2185, 816, 816]
   expect pose.body == Point { x: 45, y: 150 }

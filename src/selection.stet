@@ -106,5 +106,5 @@ fn rigid(hold: Hold) -> Hold {
   claim result == Hold { ..hold, wood: result.wood }
   claim every pose: Pose { pose.place(result).y == hold.y }
 
-  Hold { ..hold, wood: :root }
+  Hold { ..hold, wood: :rigid }
 }

@@ -8,9 +8,11 @@ pub type Across = Int where -max_spread <= it <= max_spread
 pub type Height = Int where 0 <= it <= max_height
 pub type Grams = Int where 0 <= it <= 10_000
 
-// `give` is how far a kilogram bends a branch, in millimeters, two meters from the trunk.
+// `give` is how far a kilogram bends a branch, in millimeters, two meters from the trunk. No tree
+// grows `rigid` wood, which is for asking what would happen if a branch didn't bend.
 pub table Wood | give: u8 {
   root         | 0
+  rigid        | 0
   stiff        | 15
   springy      | 60
   whippy       | 130

@@ -2,7 +2,7 @@ fn hold_at(x: Across, wood: Wood) -> Hold { Hold { branch: 'a', number: 1, x, y:
 
 test "softer wood sags further" {
   sags = Wood.all.map(wood => sag(hold_at(200, wood), hold_at(200, wood), 6000))
-  expect sags == [0, 9, 36, 78]
+  expect sags == [0, 0, 9, 36, 78]
 }
 
 test "a branch curves as far as the load, and runs straight from there" {
