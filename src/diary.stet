@@ -1,10 +1,9 @@
-// The rules for a diary's unfinished climbs and best descents. diary_text.stet has how it's
-// written.
+// The rules for a diary's unfinished climbs and best descents. Its text is in diary_text.stet.
 import ./climb { Climb }
 import ./puzzle { Puzzle }
-import ./record { Flaw, Kind, Record, bears_out }
+import ./record { Flaw, LineKind, Record, bears_out }
 
-pub data Heading { seed: u64, kind: Kind }
+pub data Heading { seed: u64, kind: LineKind }
 
 // The records are in the order of their lines.
 pub type Diary { pub readonly records: Map<Heading, Record> }
@@ -23,7 +22,7 @@ pub FlawedLine is Shown {
   fn text(self) -> LogLine { "line {@line}: {@flaw.message}" }
 }
 
-spec fn is_borne_out(record: Record, puzzle: Puzzle, kind: Kind) -> Bool {
+spec fn is_borne_out(record: Record, puzzle: Puzzle, kind: LineKind) -> Bool {
   any climb: Climb { bears_out(climb, record, puzzle, kind) }
 }
 
@@ -96,7 +95,7 @@ spec fn Diary.other_trees(self, seed: u64) -> [MapEntry<Heading, Record>] {
 pub fn Diary.climb_on(self, seed: u64) -> Record? { @records.get(Heading { seed, kind: :climb }) }
 
 // A climb has no line once it's down, or while it has neither a move nor a hint.
-pub fn climb_line(record: Record, kind: Kind) -> Record? {
+pub fn climb_line(record: Record, kind: LineKind) -> Record? {
   is_blank = record.aid == :unaided and record.grips.is_empty()
   if kind == :best or is_blank { none } else { record }
 }
@@ -118,13 +117,19 @@ pub ChangedElsewhere is Shown {
 // Brings this tree's lines up to date with a climb's record, and returns the verdict if it's a
 // descent. A climb line that isn't the game's own stays, and then only a descent can be entered: an
 // unfinished climb fails with ChangedElsewhere.
-pub fn Diary.enter(edit self, seed: u64, record: Record, kind: Kind, own: OwnLines) -> Verdict? {
+pub fn Diary.enter(
+  edit self,
+  seed: u64,
+  record: Record,
+  kind: LineKind,
+  own: OwnLines,
+) -> Verdict? {
   spec climb = Heading { seed, kind: :climb }
   spec best = Heading { seed, kind: :best }
   spec found = (old @records).get(climb)
   spec has_line = kind == :climb and (record.aid == :hinted or record.grips.size > 0)
-  spec is_anothers = found is not none and found != own.opened_with and found != own.last_saved
-  spec is_foreign = is_anothers and not (has_line and found == record)
+  spec is_not_own = found is not none and found != own.opened_with and found != own.last_saved
+  spec is_foreign = is_not_own and not (has_line and found == record)
   claim fails == (is_foreign and kind == :climb)
   claim if fails { identical(self, old self) }
   claim if not is_foreign {
@@ -132,7 +137,7 @@ pub fn Diary.enter(edit self, seed: u64, record: Record, kind: Kind, own: OwnLin
   }
 
   // A climb that isn't this game's own is never replaced or removed.
-  claim if is_anothers { @records.get(climb) == found }
+  claim if is_not_own { @records.get(climb) == found }
 
   claim if succeeds {
     if kind == :best { result == (old self).judge(seed, record) } else { result is none }

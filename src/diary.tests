@@ -24,7 +24,7 @@ test "resuming checks both of the tree's lines against the rules, and no others"
 
 // With so few values, generated entries often share a tree or tie.
 type Few = Int where 0 <= it <= 2
-data Entry { seed: Few, aid: Aid, effort: Few, moves: Few, kind: Kind }
+data Entry { seed: Few, aid: Aid, effort: Few, moves: Few, kind: LineKind }
 
 // The rules for one game at a time, on plain lines.
 fn enter_in_model(edit lines: List<Text>, entry: Entry) {

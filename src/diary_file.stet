@@ -3,7 +3,7 @@ import io
 import ./climb { Climb }
 import ./diary { Diary, OwnLines, Verdict, climb_line }
 import ./diary_text
-import ./record { Kind, Record, kind_for }
+import ./record { LineKind, Record, kind_for }
 
 // A missing file is an empty diary.
 pub fn load(path: Path) -> Diary {
@@ -63,7 +63,7 @@ data Attempt {
 }
 
 // Other games wait from the read to the write, so nothing that they've saved is lost.
-fn DiaryFile.try_to_write(self, kind: Kind) -> Attempt {
+fn DiaryFile.try_to_write(self, kind: LineKind) -> Attempt {
   var attempt = Attempt {}
   io.update(@path, contents => {
     var diary = diary_text.parse(contents else [])

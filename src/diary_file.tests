@@ -9,9 +9,9 @@ type Action = advance | finish | hint | undo | restart | reopen
 type Seat = Int where 0 <= it <= 2
 
 // How many changes to the disk work before one fails. A save makes fewer than 8.
-type Fault = Int where 0 <= it <= 8
+type WorkingChanges = Int where 0 <= it <= 8
 
-data Step { seat: Seat, action: Action, fault: Fault? }
+data Step { seat: Seat, action: Action, fails_after: WorkingChanges? }
 
 // A game, and the climb lines that it has had to do with.
 data Window {
@@ -47,8 +47,8 @@ fn open_window(top: Climb) -> Window {
 
 fn advance(edit climb: Climb) { _ = climb.make(climb.puzzle.descent[climb.route.size]) }
 
-fn fail_after(fault: Int?) {
-  Fs.failing_changes = if fault is some(working) { [working] } else { [] }
+fn fail_after(working: WorkingChanges?) {
+  Fs.failing_changes = if working is some(count) { [count] } else { [] }
 }
 
 // Plays the steps. `check` gets each window whose climb changed, once it has tried to save that,
@@ -69,7 +69,7 @@ fn play<E>(steps: [Step], check: fn(edit Window, Step, Text?) fails E) {
       :reopen => {}
     }
 
-    fail_after(step.fault)
+    fail_after(step.fails_after)
     window.outcome = window.file.keep(window.climb)
     fail_after(none)
     if window.climb == before {
@@ -106,7 +106,7 @@ test "a save sets the climb line just when the file's is missing or the game's o
 
     if not is_own and not window.climb.is_down() {
       expect window.file.last_save_failed
-    } else if step.fault is none {
+    } else if step.fails_after is none {
       expect not window.file.last_save_failed
     }
   })
@@ -128,9 +128,9 @@ test "a best that the player is told of is the one in the file" (steps: List<Ste
 
 test "a save that fails at any point doesn't keep the next from working" {
   var window = open_window(small_climb())
-  for fault in [some(each(0..8)), some(each(0..8)), none] {
+  for working in [some(each(0..8)), some(each(0..8)), none] {
     advance(edit window.climb)
-    fail_after(fault)
+    fail_after(working)
     _ = window.file.keep(window.climb)
   }
 

@@ -2,7 +2,7 @@
 import ./climb { Aid }
 import ./commands { limb_coded }
 import ./diary { Diary, Heading }
-import ./record { Grip, Kind, Record }
+import ./record { Grip, LineKind, Record }
 
 pub table Fault | message: LogLine {
   malformed     | "it isn't in the form \"7 climb unaided 14 455 rh c2\""
@@ -37,7 +37,7 @@ fn parse_line(bytes: [u8]) -> (Heading, Record)? {
   [seed, kind, aid, effort, par, ..] = words else return none
   if not [seed, effort, par].all(word => is_plain_number(word)) { return none }
 
-  heading = Heading { seed: try seed.to_u64(), kind: try Kind.from_name(kind) }
+  heading = Heading { seed: try seed.to_u64(), kind: try LineKind.from_name(kind) }
   var record = Record {
     aid: try Aid.from_name(aid),
     effort: try effort.parse_digits(10),

@@ -15,10 +15,10 @@ const spacings = [24, 24, 32, 32, 40]
 const max_holds = 9
 
 // Softer branches are shorter, or they'd sag through the ones below.
-table Kind | wood: Wood | longest: Int {
-  bough    | :stiff     | 296
-  branch   | :springy   | 272
-  shoot    | :whippy    | 232
+table BranchKind | wood: Wood | longest: Int {
+  bough          | :stiff     | 296
+  branch         | :springy   | 272
+  shoot          | :whippy    | 232
 }
 
 // This has room for all four claws, however its holds are spaced.
@@ -53,7 +53,7 @@ fn grow_side(edit rng: Rng, side: Int) -> List<List<Hold>> {
 
 // A branch that forks at height 0, and has no letter yet.
 fn grow_branch(edit rng: Rng, side: Int) -> List<Hold> {
-  kind = Kind.all[rng.below(Kind.all.size)]
+  kind = BranchKind.all[rng.below(BranchKind.all.size)]
   length = rng.between(shortest, kind.longest)
   slope_percent = rng.between(0, 12)
 

@@ -7,10 +7,10 @@ import ./pose { Limb }
 import ./puzzle { Puzzle }
 
 // An unfinished climb, or a best descent.
-pub type Kind = climb | best
+pub type LineKind = climb | best
 
 // The kind of line that a climb is a candidate for.
-pub fn kind_for(climb: Climb) -> Kind {
+pub fn kind_for(climb: Climb) -> LineKind {
   if climb.is_down() { :best } else { :climb }
 }
 
@@ -44,7 +44,7 @@ spec fn spells(grips: [Grip], route: [Move]) -> Bool {
 
 // This climb of the puzzle is the one on record. It reaches the ground only if it's a best, and
 // then only by its last move.
-pub spec fn bears_out(climb: Climb, record: Record, puzzle: Puzzle, kind: Kind) -> Bool {
+pub spec fn bears_out(climb: Climb, record: Record, puzzle: Puzzle, kind: LineKind) -> Bool {
   climb.puzzle == puzzle
     and describes(record, climb)
     and touches_ground(climb.now.pose.stance) == (kind == :best)
@@ -59,7 +59,7 @@ pub fn Record.new(climb: Climb) -> Record {
 }
 
 // Fails with a Flaw if the rules don't bear the record out.
-pub fn Record.replay(self, puzzle: Puzzle, kind: Kind) -> Climb {
+pub fn Record.replay(self, puzzle: Puzzle, kind: LineKind) -> Climb {
   claim if succeeds { bears_out(result, self, puzzle, kind) }
 
   // A true record is never turned down, and gives back exactly the climb that was left.

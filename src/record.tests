@@ -45,7 +45,7 @@ test "only a best reaches the ground, and it ends there" {
 
   for extra in moves.allowed(puzzle.tree, climb.now.pose.stance) {
     _ = climb.make(extra)
-    for kind in Kind.all { expect Record(climb).replay(puzzle, kind) fails :past_ground }
+    for kind in LineKind.all { expect Record(climb).replay(puzzle, kind) fails :past_ground }
     expect climb.undo()
   }
 

@@ -1,5 +1,6 @@
 #!/bin/sh
-# Tries the built program, $PROGRAM, on its largest seed and on input that no player would type.
+# Tries the ways to start and feed the built program, $PROGRAM: --help, the largest seed, input
+# that's garbled, huge or unreadable, and practice on a tree that's really picked at random.
 set -eu
 
 "$PROGRAM" --help | grep -q usage
