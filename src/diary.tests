@@ -48,7 +48,7 @@ test "a diary agrees with a plain list of lines" (entries: List<Entry>) {
   var diary = Diary(), lines = List<Text>()
   for entry in entries {
     grips = List.filled(entry.moves, Grip { limb: :left_hand, hold: "a5" })
-    record = Record { aid: entry.aid, effort: entry.effort, par: 9, grips }
+    record = Record { aid: entry.aid, effort: entry.effort, par: 9, grips: Frozen.of(grips) }
     seed = u64(entry.seed)
     _ = diary.enter(seed, record, entry.kind, OwnLines { opened_with: diary.climb_on(seed) })
     enter_in_model(edit lines, entry)

@@ -37,15 +37,17 @@ fn parse_line(bytes: [u8]) -> (Heading, Record)? {
   [seed, kind, aid, effort, par, ..] = words else return none
   if not [seed, effort, par].all(word => is_plain_number(word)) { return none }
 
+  var grips = List<Grip>()
+  for pair in words[5..].chunks(2) { grips.push(try parse_grip(pair)) }
+
   heading = Heading { seed: try seed.to_u64(), kind: try LineKind.from_name(kind) }
-  var record = Record {
+  record = Record {
     aid: try Aid.from_name(aid),
     effort: try effort.parse_digits(10),
     par: try par.parse_digits(10),
-    grips: [],
+    grips: Frozen.of(grips),
   }
 
-  for pair in words[5..].chunks(2) { record.grips.push(try parse_grip(pair)) }
   (heading, record)
 }
 

@@ -4,7 +4,7 @@ const seven = "7 climb unaided 14 455 rh c2\n"
 
 test "a line has the seed, the kind, the hint mark, the effort, par and the moves" {
   grip = Grip { limb: :right_hand, hold: "c2" }
-  record = Record { aid: :unaided, effort: 14, par: 455, grips: [grip] }
+  record = Record { aid: :unaided, effort: 14, par: 455, grips: Frozen.of([grip]) }
   expect parse(seven).records == Map.of_pairs([(Heading { seed: 7, kind: :climb }, record)])
   expect spell(parse(seven.trim())) == seven
   expect spell(parse("7 climb hinted 0 455\n")) == "7 climb hinted 0 455\n"
@@ -49,7 +49,7 @@ test "what's written reads back" (lines: List<(Heading, Aid, Size, Size, List<(L
   var records = Map<Heading, Record>()
   for (heading, aid, effort, par, picks) in lines {
     grips = picks.map(((limb, pick)) => Grip { limb, hold: "{Char('a' + pick % 26)}{pick / 26}" })
-    records[heading] = Record { aid, effort, par, grips }
+    records[heading] = Record { aid, effort, par, grips: Frozen.of(grips) }
   }
 
   expect parse(spell(Diary(records))).records.entry_list() == records.entry_list()

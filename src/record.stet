@@ -17,7 +17,8 @@ pub fn kind_for(climb: Climb) -> LineKind {
 // A move with just its hold's name, so that it can be read without growing its tree.
 pub data Grip { limb: Limb, hold: Text }
 
-pub data Record { aid: Aid, effort: Int, par: Int, grips: List<Grip> }
+// The grips are shared, since each save copies the whole diary.
+pub data Record { aid: Aid, effort: Int, par: Int, grips: Frozen<List<Grip>> }
 
 pub table Flaw | message: LogLine {
   unknown_hold | "it names a hold that the tree doesn't have"
@@ -54,7 +55,7 @@ pub spec fn bears_out(climb: Climb, record: Record, puzzle: Puzzle, kind: LineKi
 pub fn Record.new(climb: Climb) -> Record {
   claim describes(result, climb)
 
-  grips = climb.route.map(move => Grip { limb: move.limb, hold: move.hold.name() })
+  grips = Frozen.of(climb.route.map(move => Grip { limb: move.limb, hold: move.hold.name() }))
   Record { aid: climb.aid, effort: climb.now.effort, par: climb.puzzle.par(), grips }
 }
 

@@ -26,11 +26,13 @@ test "a climb that the rules don't bear out is turned down" {
   _ = climb.make(move(climb.puzzle.tree, "lh a5"))
   (puzzle, real) = (climb.puzzle, Record(climb))
   grip = Grip { limb: :left_hand, hold: "a5" }
-  expect real == Record { aid: :unaided, effort: 16, par: 63, grips: [grip] }
+  expect real == Record { aid: :unaided, effort: 16, par: 63, grips: Frozen.of([grip]) }
 
-  unknown = Record { ..real, grips: [Grip { ..grip, hold: "a8" }] }
+  unknown = Record { ..real, grips: Frozen.of([Grip { ..grip, hold: "a8" }]) }
   expect unknown.replay(puzzle, :climb) fails :unknown_hold
-  expect Record { ..real, grips: [grip, grip] }.replay(puzzle, :climb) fails :refused_move
+  expect Record { ..real, grips: Frozen.of([grip, grip]) }.replay(
+    puzzle, :climb,
+  ) fails :refused_move
   expect Record { ..real, effort: each(15, 17) }.replay(puzzle, :climb) fails :wrong_effort
   expect Record { ..real, par: each(62, 64) }.replay(puzzle, :climb) fails :wrong_par
   expect real.replay(puzzle, :best) fails :unfinished
