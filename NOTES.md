@@ -21,7 +21,10 @@
 
 ## Other rules
 ### The climb
-- A move is checked on three claws, once one has let go, and again on four.
+- The sloth starts on holds 1 to 4 of a branch. From the left, they have its left hand, left foot,
+  right foot and right hand.
+- A move is checked on three claws, once one has let go, and again on four. A refusal names the limb
+  that has the hold, or one that would be overstretched, with when and how far.
 - The sloth weighs 6,000 g. A claw carries more the higher it is, and the nearer the middle, both
   measured on the unbent tree. Up to 3 g left over from rounding go to the hardest-working claw, so
   claws that are placed alike may differ by that much.
@@ -53,9 +56,10 @@
   newline.
 - A hand-written line for an unaided climb with no moves isn't damage. It resumes at the top, and
   the next change replaces it.
-- A tree's lines are only checked against the rules when a game starts on that tree, which a random
-  tree that's passed over doesn't count as. Otherwise they're checked for form alone. So a best
-  that's edited during play is taken at its word, and an edited climb counts as changed elsewhere.
+- Only the lines of the tree that a game starts on are checked against the rules, and only at that
+  start. The rest are checked for form alone, even those of a random tree that's passed over, and so
+  are edits during play. So a false best is listed, and taken at its word, until its tree next
+  starts. A climb that's edited during play counts as changed elsewhere.
 - A descent is compared with the best that's in the file on arrival, which another game may have
   set. A tie keeps the old one.
 - The line that a game opened with stays its own after it has saved others. So if a second window

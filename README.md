@@ -1,35 +1,53 @@
 # The Sloth Goes Down
 
-A climbing puzzle for the terminal. Once a week a sloth has to get to the ground, and you pick every
-grip. Branches sag under your weight, which brings lower holds within reach, and spring away when
-you leave them.
+This is a climbing puzzle for the terminal. Once a week a sloth has to get to the ground, and you
+pick every grip, one limb at a time. Branches sag under your weight, which brings lower holds within
+reach, and they spring away when you leave them. Every move costs effort, and the aim is to get down
+with as little as you can.
+
+## How to play
+
+Build the game with `stet build`, and start it with `tmp/main`, in a window of at least 80 columns
+and 45 rows. It grows a random tree, unless you give it a number, called a seed, which always grows
+the same one. This plays tree 7, moves the right hand to hold 2 of branch c, and quits:
 
     stet build
-    tmp/main 7    # plays tree 7. Leave out the seed for a random tree
-    tmp/main --diary diary.txt    # keeps a diary, and resumes its last unfinished climb
-    tmp/main 7 --from f    # practices from branch f
+    printf 'rh c2\nquit\n' | tmp/main 7
 
-It's best in a window of 80 columns and 45 rows. Here's the top of tree 7, after `rh c2`:
+The game prints this, apart from the two cuts that are marked in square brackets:
 
-                               &&&&&&&
-                             &&&&\|/&&&&
-                                 |#|
-                                 |#|LH~~LF~~RF~a4~~~~5 a
-                                 |#|  \  |  /
-                                 |#|   (-.-)
-                                 |#|     |
-        b 7~~6~~~5~~~4~~3~~~2~~1~|#|   ~RH~~~c3~c4~~~~5~~6 c
-                                 |#|c1~
-
+    THE SLOTH GOES DOWN (tree 7)
+    It's that day of the week. Get a claw to a root, r or s, one limb at a time.
+    You weigh 6,000 g, and branches bend: === is stiff, --- springy, ~~~ whippy.
+    [37 lines cut: the tree and the limbs before the move]
+                                        &&&&&&&
+                                      &&&&\|/&&&&
+                                          |#|
+                                          |#|LH~~LF~~RF~a4~~~~5 a
+                                          |#|  \  |  /
+                                          |#|   (-.-)
+                                          |#|     |
+                 b 7~~6~~~5~~~4~~3~~~2~~1~|#|   ~RH~~~c3~c4~~~~5~~6 c
+                                          |#|c1~
+    [20 lines cut: branches d to i]
+                                          |#|
+    _________________r 3_____2_____1_____/###\_____1_____2_____3 s_________________
     lh left hand  on a1  1,546 g  57/80 cm  -> a4 c1 c3 c4
     rh right hand on c2    800 g  48/80 cm  -> a4 c1 c3
     lf left foot  on a2  2,081 g  48/70 cm  -> c1 c3
     rf right foot on a3  1,573 g  57/70 cm  -> c1
     Effort 14 after 1 move. Par is 455.
+    Your right hand closes on c2, for 14 effort.
+    The tip of branch a springs up 3 cm.
+    The tip of branch c sinks 1 cm.
+    Next grip? Type one like "lh a4", or hint, undo, help or quit.
+    It can wait another day.
 
-Each limb's line has its hold, its load, its stretch and reach, and where it may go next. `===` is
-stiff wood, `---` is springy and `~~~` is whippy. Get any claw to a root, r or s. Par is the least
-effort that does it.
+The sloth's face is `(-.-)`, and its claws are LH, RH, LF and RF. Each branch has a letter and
+numbered holds. `===` is stiff wood, `---` is springy and `~~~` is whippy. Below the tree, each
+limb's line gives its hold, the weight on it, how far it's stretched out of how far it can reach,
+and the holds that it may move to. You're down when any claw grips a root, r or s. Par is the least
+effort that gets you there.
 
 | Type | To |
 |-|-|
@@ -40,17 +58,28 @@ effort that does it.
 | `diary` | list your best descents and unfinished climbs |
 | `look`, `help`, `quit` | draw the tree again, list the commands, or stop |
 
-## The diary
+## Keeping a diary
 
-With `--diary FILE`, each change is saved before its reply is printed, and a tree with an unfinished
-climb opens where you left it. Without it nothing is saved. Each tree has at most one `climb` line
-and one `best` line:
+The game saves nothing unless you give it a diary, as in `tmp/main 7 --diary diary.txt`. It then
+saves each change before it replies, and a tree with an unfinished climb opens where you left it.
+With no seed, it resumes the diary's last unfinished climb if there is one. `restart` erases the
+saved climb without asking, and `undo` can't bring it back.
+
+The diary also keeps your best descent of each tree. An unaided descent beats a hinted one, and then
+less effort wins. Any hint marks a climb as hinted until you restart, even if you undo.
+
+The diary is a text file, in which each tree has at most one `climb` line and one `best` line. A
+line that's added or changed goes last. It gives the seed, the kind of line, `unaided` or `hinted`,
+the effort, par and the moves:
 
     7 climb unaided 14 455 rh c2
 
-That's the seed, the kind, `unaided` or `hinted`, the effort, par and the moves. A hint marks a climb
-until you restart. An unaided descent beats a hinted one, and then less effort wins. `restart` erases
-the saved climb without asking, and `undo` can't bring it back.
+The game won't start, and ends with code 2, if the diary can't be read, has a malformed or repeated
+line, or has a line for this tree that the rules don't bear out.
+
+If a save fails, the game says so, plays on and tries again at the next change, or else once more at
+`quit` or the end of input. It ends with code 1 if the last save failed. If the save on the ground
+fails, its last line is "This descent couldn't be saved.", and it says nothing about a best.
 
 Games that run at once may share a diary. A game replaces or removes its tree's climb line only if
 that's the line that it opened with, last saved, or is now saving. If the file has a different one,
@@ -59,24 +88,17 @@ descent is still compared with the best and kept if it's better. The other climb
 save has worked. A game that's suspended in the middle of a save holds up the others' saves until it
 goes on or ends.
 
-If a save fails, the game says so, plays on and tries again at the next change, or else once more at
-`quit` or the end of input. It ends with 1 if the last save failed. If the save on the ground fails,
-the last line is "This descent couldn't be saved.", and there's none about a best.
+## Practicing from a branch
 
-The game won't start, and ends with 2, if the diary can't be read, has a malformed or repeated line,
-or has a line for this tree that the rules don't bear out.
-
-## Practice
-
-`--from d` starts the sloth on holds 1 to 4 of branch d, hanging as it does at the top. The letter
-may be a capital. Effort starts at 0, par is the least effort from there, and restart and undo go
-back no further.
+`tmp/main 7 --from f` starts the sloth on holds 1 to 4 of branch f, hanging as it does at the top.
+The letter may be a capital. Effort starts at 0, par is the least effort from there, and restart and
+undo go back no further.
 
 Practice stays out of the diary, even with `--from a`: nothing is resumed, saved or compared with a
-best. The diary is still checked for damage, chooses the tree if there's no seed, and can be listed.
-A hint in practice doesn't mark your real climb of that tree.
+best, and a hint doesn't mark your real climb. The diary is still checked for damage, chooses the
+tree if there's no seed, and can be listed.
 
-The game says why and ends with 2 if it's given a root, a letter that the tree doesn't have, or
+The game says why and ends with code 2 if it's given a root, a letter that the tree doesn't have, or
 anything but one letter. It does the same if there's no way down from those four holds, as with
 branch c of tree 7. About three branches in ten are like that.
 
@@ -84,76 +106,36 @@ A tree that's chosen by a seed or by the diary is never swapped. With a random t
 from a to j, the game keeps picking until it has a tree that can be started from that branch, which
 may take a few seconds. For any other letter it tries just one tree.
 
-## What's proved, and what isn't
+## What's proved, and what's only tested
 
-Proved of the climb:
-- The limbs that are holding on carry exactly the sloth's weight. Each has some of it, and a limb
-  that has let go has none.
-- Measured on the unbent tree, a claw that's no lower than another, and no further from the sloth's
-  middle, carries at least as much, give or take 3 g of rounding.
-- The loads, the sag of a branch, the place of the body and the cost of a move follow their
-  formulas, on both sides of the trunk. A branch only bends down, and not at all while no claw holds
-  it.
-- A move is made just when its hold is free and no limb would be past its reach: after letting go,
-  while reaching, or after gripping. The grips on offer are exactly those moves.
-- Even at the start, the sloth rests on four different holds of its tree, and is never
-  overstretched. It's down just when a claw has a hold at ground level.
-- A refusal's reason is true: the limb that has the hold, or one that would be overstretched, with
-  when and by how much.
-- A grip moves the limb that it names to the hold that it names. A refused move, a preview and
-  `diary` leave the climb as it was, and a hint only marks it as hinted.
-- Undo restores the pose and the effort from before the last move. Restart goes back to the start
-  with no effort spent, and nothing else clears the hint mark.
-- No command changes the tree, and only quit or a grip on the ground ends the game.
-- Every game has a way down from its start by allowed moves, and par is the least effort of any.
-  Nobody gets down for less. The game also plays that descent through before it shows the tree.
-- From the top, every tree would have no way down if it didn't bend, and the descent that sets its
-  par crosses the trunk and bends two branches by 25 cm or more.
-- A hint names a move just when there's still a way down, and that move begins an easiest one. So
-  hinted moves are never refused, never meet a dead end and can't go on for ever. From a dead end, a
-  hint gives the fewest moves to undo.
-- No two labels in the picture are given overlapping places.
+A proof covers every tree and every move, while a test covers only the cases that it tries. The
+three rules of SPEC.md are proved:
+- The limbs that are holding on always carry exactly the sloth's whole weight.
+- A move is refused if it would stretch any limb past its reach, with the bending that it causes. A
+  move to a free hold is refused for no other reason.
+- Every tree has a way down from where you start. The game also plays it through as a check.
 
-Proved of the diary:
-- Replaying a climb's saved moves gives back exactly that climb: its grips, its effort, its hint
-  mark and all that undo returns to.
-- The lines of the tree that you start are accepted just when the rules bear them out: each move is
-  allowed, the effort and par are right, and only a best reaches the ground. Other trees' lines are
-  checked only for form, as are edits made during play, so `diary` can list a best that's false.
-- Entering a climb never loses or worsens a best, and leaves other trees' entries as they were, in
-  the same order. A descent becomes the best just when there's none or it's better.
-- Entering a climb never replaces or removes a climb line that isn't the game's own. It fails, and
-  changes nothing, just when such a line is in the way of an unfinished climb. With none in the way,
-  a climb is kept just when it's unfinished and has a move or a hint. Keeping track of which lines
-  are the game's own is only tested.
-- The game only gives a line about a best if its latest write to the diary worked. That this write
-  had the descent in it is only tested.
+These are proved too:
+- Nobody gets down for less than par. A hint gives the first move of an easiest way down, or from a
+  dead end the fewest moves to undo.
+- Undo puts back the grips and the effort from before the last move, and a refused move changes
+  nothing.
+- Making a saved climb's moves again gives exactly the climb that you left. A diary's line for the
+  tree that you start is accepted only if its moves are allowed, and its effort and par are right.
+- Adding a climb to the diary in memory never loses or worsens a best, or changes another tree's
+  lines.
+- Practice never writes to a file.
 
-Proved of practice:
-- A game that's started with `--from` never writes or creates a file, so it never changes a diary.
-- A start on a branch is on its holds 1 to 4, on the same tree, and off the ground.
-- If a branch has holds 1 to 4 in order from the trunk, the limbs take them from the left as left
-  hand, left foot, right foot and right hand. Such a branch is only turned down if it's a root, or
-  the sloth can't hang there or get down.
-- With a random tree, a branch from a to j is never turned down. That the picking comes to an end is
-  only tested. If a seed or the diary chooses a tree, no other is grown.
+These are only tested:
+- The game understands what you type, and prints the right words, numbers and pictures.
+- It opens on the right tree, branch or saved climb, stops when it should, and ends with the right
+  code.
+- The diary's file is read and written correctly, and games that share it leave each other's climbs
+  alone. The tests include kills, power cuts, a failing disk and damage during play.
+- Picking a tree, growing it and finding its way down all finish soon, and without a crash.
+- A tree has the right shape, with only its roots on the ground, and each wood is as stiff as it
+  should be.
+- A seed keeps its tree, its start and its par from one release to the next.
 
-Where the proofs stop. All of this is only tested:
-- What you type and see: reading a line as a command, the wording, the numbers and names as they're
-  printed, and that each claw, hold and branch, and the face, is drawn.
-- Running the game: that it opens on the right tree, branch or saved climb, hands each line to the
-  rules, stops when they say so or its input ends, and gives the right exit code. With no seed, it
-  resumes the diary's last climb. Practice checks and lists the diary, resumes nothing, and gives
-  the right reason if it can't start.
-- The diary's file, since its rules are proved of a diary in memory. That means reading and writing
-  its lines, putting a changed line last, saving the right diary at the right time, and trying again
-  when you stop. The tests include kills, power cuts and a second game in the middle of a save,
-  three games on one tree with a failing disk, and damage during play.
-- That growing a tree and searching it come to an end, soon and without a crash.
-- That a seed keeps its tree, its start and its par. test/seeds.stet pins 14 seeds.
-- The shape of a grown tree: only the roots are at ground level, no branch sags to it, and each
-  branch has holds 1 to 4 in order from the trunk.
-- The stiffness of each wood. The proofs take those three numbers as given.
-
-test/dead_ends.stet also compares par and the printed hints with a plain search, on grown trees and
-from real dead ends. The longer proofs are in src/proofs/.
+`stet prove` checks the proofs, and with `--list-claims` it lists all that they cover.
+`stet test --scripts` runs the tests.
